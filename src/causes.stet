@@ -11,7 +11,9 @@ spec fn depends_on(list: Checklist, index: Int, other: Int) -> Bool {
     and any need in list.checks[index].needs { need == other or depends_on(list, need, other) }
 }
 
-spec fn has_passed(outcomes: [Outcome], index: Int) -> Bool { outcomes.get(index) is some(:passed) }
+pub spec fn has_passed(outcomes: [Outcome], index: Int) -> Bool {
+  outcomes.get(index) is some(:passed)
+}
 
 // Whether all of the check's prerequisites have passed.
 pub spec fn is_ready(list: Checklist, outcomes: [Outcome], index: Int) -> Bool {

@@ -1,0 +1,51 @@
+import sim
+import ./helpers { Sketch, checklist_of, outcomes_in_turn, sketched_checklist }
+
+fn Schedule.start_all(edit self) -> List<Size> {
+  var started = List<Size>()
+  while @start_next() is some(index) { started.push(index) }
+
+  started
+}
+
+test "a check waits for the last of its prerequisites, whichever that is" {
+  (first, last) = each((Size(0), Size(1)), (Size(1), Size(0)))
+  var schedule = Schedule(checklist_of([[], [], [0, 1, 0]]))
+  expect schedule.start_all() == [0, 1]
+
+  schedule.finish(first, :passed)
+  expect not schedule.has_ready() and not schedule.is_over()
+
+  schedule.finish(last, :passed)
+  expect schedule.start_all() == [2]
+}
+
+test "nothing but a pass lets the next check start" {
+  var schedule = Schedule(checklist_of([[], [0]]))
+  expect schedule.start_all() == [0]
+
+  schedule.finish(0, each(Outcome.failed([]), :timed_out, :unavailable, :error(""), :unfinished))
+  expect schedule.is_over()
+}
+
+test "in any order, each check whose prerequisites pass starts once, as soon as they have" (
+  sketches: List<Sketch>,
+) {
+  list = sketched_checklist(sketches)
+  var schedule = Schedule(list), started = List<Size>(), running = List<Size>()
+  while not schedule.is_over() {
+    batch = schedule.start_all()
+    started.extend(batch)
+    running.extend(batch)
+    for index, check in list.checks {
+      is_due = check.needs.all(need => schedule.outcomes[need] is :passed)
+      expect started.count(other => other == index) == if is_due { 1 } else { 0 }
+    }
+
+    finished = running.swap_remove(Sim.below(running.size))
+    schedule.finish(finished, sketches[finished].outcome())
+  }
+
+  expect running.is_empty()
+  expect schedule.outcomes == outcomes_in_turn(sketches)
+}
