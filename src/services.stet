@@ -1,0 +1,125 @@
+// Calls the two services, with a time limit on each attempt and retries after temporary errors.
+import json
+import system
+import tasks
+import web
+import ./checklist { Check, Kind }
+import ./outcome { Outcome }
+import ./plan { Plan }
+import ./protocol
+
+const first_delay = 500ms
+const max_delay = 8s
+
+// A service that asks for a longer wait than this counts as unavailable.
+const max_retry_after = 60s
+
+pub type Attempts = Int where it >= 1, "must be at least 1"
+
+pub data Services {
+  weight_lashing: web.Client,
+  dangerous_goods: web.Client,
+  timeout: Duration,  // for each attempt
+  max_attempts: Attempts,
+}
+
+// How one attempt ended. Only a settled one isn't worth repeating.
+type Attempt = settled(Outcome) | timed_out | temporary_error
+
+// Whether this is a whole 200 response which says that the check with this id passed.
+spec fn is_pass(sent: web.SendResult, id: Str) -> Bool {
+  sent is :response(response)
+    and response.status == 200
+    and not response.truncated
+    and protocol.says_passed(response.body, id)
+}
+
+// Asks the check's service about it. The outcome is `:unfinished` only if the task is canceled.
+//
+// This doesn't use `web.Retry`, which reports just the last attempt. The outcome would then depend
+// on whether a timeout came before another error or after it.
+pub fn Services.run(self, stow_plan: Plan, check: Check) -> Outcome {
+  // A check that never got an answer can't count as passed.
+  claim if result is :passed {
+    any web.Client.send returned sent { is_pass(sent, check.id) }
+  }
+
+  question = protocol.question(stow_plan, check)
+  var has_timed_out = false, delay = first_delay
+  for attempt in 1..=@max_attempts {
+    sent = @send(check.kind, question)
+    match classify(sent, check.id) {
+      :settled(ending) => return ending
+      :timed_out => has_timed_out = true
+      :temporary_error => {}
+    }
+
+    problem = system.unquoted_line(sent.describe())
+    Log.line("stowcheck: {check.id}: attempt {attempt} of {@max_attempts}: {problem}")
+
+    asked_wait = retry_after(sent) else 0s
+    if attempt == @max_attempts or asked_wait > max_retry_after { break }
+    if tasks.sleep(max(with_jitter(delay), asked_wait)) is not :woke { return :unfinished }
+    delay = min(delay * 2, max_delay)
+  }
+
+  if has_timed_out { :timed_out } else { :unavailable }
+}
+
+fn Services.send(self, kind: Kind, question: Str) -> web.SendResult {
+  call = web.Request {
+    method: "POST",
+    body: :json(question),
+    effect: :reads,
+    timeout: @timeout,
+    truncate_body: true,  // This keeps an error's status and Retry-After if its body breaks off.
+  }
+
+  match kind {
+    :stack_weight => @weight_lashing.send("/checks/stack-weight", call)
+    :lashing => @weight_lashing.send("/checks/lashing", call)
+    :segregation => @dangerous_goods.send("/checks/segregation", call)
+  }
+}
+
+fn classify(sent: web.SendResult, id: Str) -> Attempt {
+  claim (result is :settled(:passed)) == is_pass(sent, id)
+
+  match sent {
+    :response(response) => classify_response(response, id)
+    :canceled(_) => :settled(:unfinished)
+    :timed_out | :not_sent(:timed_out) => :timed_out
+    :truncated(_, :timed_out | :stalled | :out_of_time) => :timed_out
+    :not_sent(reason) if reason.is_lasting() => :settled(:error(sent.describe()))
+    :not_sent(_) | :lost(_) | :truncated(_, _) => :temporary_error
+    :too_large(_, _) | :invalid(_) => :settled(:error(sent.describe()))
+  }
+}
+
+fn classify_response(response: web.Response, id: Str) -> Attempt {
+  match response.status {
+    200 if response.truncated => :settled(:error("the answer is too large or incomplete"))
+    200 => {
+      answer = protocol.read_answer(response.body, id)
+      if answer is :error(_) and was_cut_off(response) {
+        :temporary_error
+      } else {
+        :settled(answer)
+      }
+    }
+    408 | 429 | 500 | 502 | 503 | 504 => :temporary_error
+    else => :settled(:error("the service responded with status {response.status}"))
+  }
+}
+
+// If a body has no stated length, a broken connection only shows in JSON that doesn't end.
+fn was_cut_off(response: web.Response) -> Bool {
+  response.maybe_truncated and json.try_decode<json.RawJson>(response.lossy_text()) is none
+}
+
+fn retry_after(sent: web.SendResult) -> Duration? {
+  if sent is :response(response) { response.retry_after(Clock.now()) } else { none }
+}
+
+// Takes up to half off a delay, so that checks which failed together don't all retry together.
+fn with_jitter(delay: Duration) -> Duration { delay * (50 + Random.below(51)) / 100 }

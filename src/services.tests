@@ -1,0 +1,86 @@
+import sim
+
+fn pass() -> web.SendResult { web.reply(200, `{"check": "a", "verdict": "passed"}`) }
+
+fn busy(seconds: Str) -> web.SendResult {
+  :response(web.Response { status: 429, headers: web.Headers.of([("retry-after", seconds)]) })
+}
+
+data Trial { ending: Outcome, urls: List<Text>, elapsed: Duration }
+
+// Runs one check, with up to three attempts, against a service that gives these replies.
+fn trial(take replies: List<web.SendResult>, kind: Kind = :lashing) -> Trial {
+  sim.set_max_delay(0ms)
+  both = Services {
+    weight_lashing: web.Client { site: web.site("https://weight.example") },
+    dangerous_goods: web.Client { site: web.site("https://goods.example") },
+    timeout: 1s,
+    max_attempts: 3,
+  }
+
+  stow_plan = Plan { vessel: "Petrel", bays: [plan.Bay { number: 2, containers: [] }] }
+  started = Clock.monotonic()
+  var http = web.FakeHttp { replies }
+  ending = with Http = edit http {
+    both.run(stow_plan, Check { id: "a", kind, bay: 2, needs: [] })
+  }
+
+  Trial {
+    ending,
+    urls: http.sent.map(request => request.url),
+    elapsed: Clock.monotonic() - started,
+  }
+}
+
+test "each kind of check goes to its own service and path" {
+  expect trial([pass()], :stack_weight).urls == ["https://weight.example/checks/stack-weight"]
+  expect trial([pass()], :lashing).urls == ["https://weight.example/checks/lashing"]
+  expect trial([pass()], :segregation).urls == ["https://goods.example/checks/segregation"]
+}
+
+test "a temporary error is tried again, after a growing wait" {
+  problem = each(
+    web.reply(each(408, 429, 500, 502, 503, 504)),
+    :timed_out,
+    :lost(:no_response),
+    :not_sent(:peer_closed),
+    :truncated(200, :ended_early),
+    :response(web.Response { status: 200, body: copy `{"che`.bytes, maybe_truncated: true }),
+  )
+  run = trial([problem, problem, pass()])
+  expect run.ending == :passed and run.urls.size == 3
+  expect 750ms <= run.elapsed <= 1500ms
+}
+
+test "a failed check or a lasting error isn't tried again" {
+  failure = web.reply(200, `{"check": "a", "verdict": "failed"}`)
+  expect trial([failure, pass()]).ending == :failed([])
+
+  problem = each(
+    web.reply(each(202, 302, 400, 404, 501), `{"check": "a", "verdict": "passed"}`),
+    web.reply(200, "<html>"),
+    :not_sent(:tls_mismatch),
+  )
+  run = trial([problem, pass()])
+  expect run.ending is :error(_) and run.urls.size == 1
+}
+
+test "a check that runs out of attempts has timed out if any of them did" {
+  var replies: List<web.SendResult> = [web.reply(503), :lost(:no_response), web.reply(500), pass()]
+  expect trial(replies).ending == :unavailable
+
+  replies[each(0..3)] = each(:timed_out, :not_sent(:timed_out), :truncated(200, :timed_out))
+  expect trial(replies).ending == :timed_out
+}
+
+test "Retry-After is obeyed for up to a minute" {
+  patient = trial([busy("60"), pass()])
+  expect patient.ending == :passed and patient.elapsed == 60s
+
+  too_long = trial([busy("61"), pass()])
+  expect too_long.ending == :unavailable and too_long.elapsed == 0s
+}
+
+test "a canceled call leaves the check unfinished" {
+  expect trial([:timed_out, :canceled(200), pass()]).ending == :unfinished
+}
