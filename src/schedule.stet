@@ -72,6 +72,8 @@ pub fn Schedule.has_ready(self) -> Bool { not @ready.is_empty() }
 
 pub fn Schedule.is_over(self) -> Bool { @ready.is_empty() and @running == 0 }
 
+pub fn Schedule.all_outcomes(self) -> List<Outcome> { @outcomes }
+
 // Has the check wait for its next prerequisite that hasn't passed, or else makes it ready.
 fn Schedule.advance(edit self, waiter: Waiter) {
   proved require is_accurate(@list, @outcomes, waiter)
