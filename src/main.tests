@@ -1,5 +1,6 @@
 // These tests run the real main against two fake services, on a simulated network and clock.
 import json { Json }
+import sim
 import server/scenarios {
   CommandResult, FakeResponse, PeerRequest, Peers, peer_address, run_command, set_peer,
   start_command, wait, write_file,
@@ -33,7 +34,7 @@ data ChecksFile is Json { checks: List<Scripted> }
 shared type FakeServices {
   script: List<Scripted> = [],
   asked: List<Text> = [],
-  passed_at: Map<Text, Moment> = Map(),  // when each check's first pass was sent
+  passed_at: Map<Text, MonotonicTime> = Map(),  // when each check's first pass was sent
 }
 
 fn FakeServices.follow(edit self, take script: List<Scripted>) { @script = script }
@@ -46,13 +47,13 @@ FakeServices is Peers {
     expect request.route == ["POST", "checks", check.kind.name.replace("_", "-")]
 
     // No check is ever sent before all of its prerequisites have passed.
-    expect check.needs.all(need => @passed_at.get(need) is some(at) and at <= request.at)
+    expect check.needs.all(need => @passed_at.get(need) is some(at) and at <= Clock.monotonic())
 
     @asked.push(id)
     answer = json.object().put("check", id)
     response = match check.conduct {
       :passes => {
-        _ = @passed_at.get_or_insert(id, request.at + 1ms * check.delay_ms)
+        _ = @passed_at.get_or_insert(id, Clock.monotonic() + 1ms * check.delay_ms)
         FakeResponse { body: answer.put("verdict", "passed").finish() }
       }
       :finds_fault => FakeResponse { body: answer.put("verdict", "failed").finish() }
@@ -182,5 +183,125 @@ test "a report that can't be written exits with 4" {
     process = start_command("plan checks")
     process.close_output()
     expect process.wait_for_exit(1m) == 4
+  })
+}
+
+// ## Timing and faults
+
+test "the report is the same whether the failure or the timeout comes first" {
+  // The timeout is final after about 3 s. The failure comes at once, or after about 5 s.
+  delay_ms = each(0, 2_500)
+  script: List<Scripted> = [
+    Scripted { id: "first", delay_ms },
+    Scripted { id: "weight", needs: ["first"], conduct: :finds_fault, delay_ms },
+    Scripted { id: "apart", kind: :segregation, conduct: :hangs },
+    Scripted { id: "rods", needs: ["apart", "weight"] },
+    Scripted { id: "last", needs: ["rods"] },
+  ]
+  with_checks(script, () => {
+    expect run_command("plan checks --timeout 3s --attempts 1").stdout == """
+      Stow plan checks for Petrel
+
+      passed       first (lashing, bay 2)
+      failed       weight (lashing, bay 2)
+      timed out    apart (segregation, bay 2)
+      skipped      rods (lashing, bay 2)
+                     root cause: weight (failed)
+                     root cause: apart (timed out)
+      skipped      last (lashing, bay 2)
+                     root cause: weight (failed)
+                     root cause: apart (timed out)
+
+      Result: failed (1 passed, 1 failed, 1 timed out, 2 skipped)
+
+      """
+  })
+}
+
+// A generated check. `picks` choose its prerequisites among the earlier ones.
+data Drawn { kind: Kind, picks: (u8?, u8?), trouble: Conduct?, delay_ms: u8 }
+type FewDrawn = List<Drawn> where 1 <= it.size <= 8
+
+fn script_of(drawn: [Drawn]) -> List<Scripted> {
+  List.filled_by(drawn.size, index => {
+    Drawn { kind, picks, trouble, delay_ms } = drawn[index]
+    var needs = List<Text>()
+    for pick in [picks.0, picks.1] {
+      if index > 0 and pick is some(number) { needs.push("c{Int(number) % index}") }
+    }
+
+    Scripted { id: "c{index}", kind, needs, conduct: trouble else :passes, delay_ms }
+  })
+}
+
+// The model below follows the spec's words, knows nothing of timing, and calls none of the code.
+fn model_is_behind(script: [Scripted], check: Scripted, id: Str) -> Bool {
+  script.any(
+    other => check.needs.has(other.id) and (other.id == id or model_is_behind(script, other, id))
+  )
+}
+
+fn model_status(script: [Scripted], check: Scripted) -> Text {
+  if script.any(other => check.needs.has(other.id) and model_status(script, other) != "passed") {
+    return "skipped"
+  }
+
+  match check.conduct {
+    :passes => "passed"
+    :finds_fault => "failed"
+    :hangs => "timed out"
+    :is_busy | :refuses => "no answer"
+  }
+}
+
+// The report's lines for the checks and their root causes.
+fn model_lines(script: [Scripted]) -> List<Text> {
+  var lines = List<Text>()
+  for check in script {
+    kind = check.kind.name.replace("_", " ")
+    lines.push("{model_status(script, check).pad_end(13)}{check.id} ({kind}, bay 2)")
+    for other in script {
+      status = model_status(script, other)
+      if status != "passed" and status != "skipped" and model_is_behind(script, check, other.id) {
+        lines.push("root cause: {other.id} ({status})")
+      }
+    }
+  }
+
+  lines
+}
+
+test "the report matches a simple model, whatever the delays and the number of workers" (
+  drawn: FewDrawn,
+) {
+  script = script_of(drawn)
+  with_checks(script, () => {
+    finished = run_command("plan checks --attempts 1 --parallel {1 + Sim.below(4)}")
+    lines =
+      finished.stdout.lines().filter(line => line.contains("bay 2") or line.contains("root cause"))
+    expect lines.map(line => Text(line.trim())) == model_lines(script)
+
+    due = script.filter(check => model_status(script, check) != "skipped")
+    expect Peers.asked.sorted() == due.map(check => check.id)
+  })
+}
+
+test "whatever fails, only a check that its service passed is reported as passed" {
+  script: List<Scripted> = [
+    Scripted { id: "weight", kind: :stack_weight },
+    Scripted { id: "apart", kind: :segregation },
+    Scripted { id: "rods", needs: ["weight", "apart"], conduct: :finds_fault },
+    Scripted { id: "last", needs: ["rods"] },
+  ]
+  with_checks(script, () => {
+    finished = simulate(() => run_command("plan checks --attempts 2"))
+    expect finished.exit_code != 0
+    for check in script {
+      if finished.stdout.contains("passed       {check.id}") {
+        expect Peers.passed_at.has(check.id)
+      }
+    }
+
+    expect run_command("plan checks").stdout.ends_with("(2 passed, 1 failed, 1 skipped)\n")
   })
 }
