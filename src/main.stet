@@ -7,6 +7,7 @@ import client
 import error
 import io
 import settings
+import sockets
 import system
 import web
 import ./checklist
@@ -14,6 +15,9 @@ import ./plan
 import ./report
 import ./runner
 import ./services { Services }
+
+// How long the calls have to wind down after a signal, before it ends the program outright.
+const stop_grace = 5s
 
 type Timeout = Duration where it > 0s, "must be more than 0s"
 
@@ -68,14 +72,20 @@ fn run(options: Options) -> report.Verdict {
   both = configured_services(options) catch e { fail Failure.cannot_start("{e}") }
 
   // The pool is quiet because each attempt that goes wrong is logged with its check's id.
-  outcomes = with Http = client.new_pool(quiet: true) {
-    runner.run_checks(both, stow_plan, list, options.parallel)
+  (outcomes, received) = with Http = client.new_pool(quiet: true) {
+    sockets.until_signal(
+      [:int, :term, :hup],
+      stop_grace,
+      () => runner.run_checks(both, stow_plan, list, options.parallel),
+    )
   }
 
   io.write_stdout(report.render(stow_plan.vessel, list, outcomes)) catch e {
     fail Failure.report_lost("can't write the report: {e}")
   }
 
+  // Shells expect a program to end by the signal that it received.
+  if received is some(signal) { Signals.exit_with_signal(signal) }
   report.verdict(outcomes)
 }
 

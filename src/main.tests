@@ -1,6 +1,7 @@
 // These tests run the real main against two fake services, on a simulated network and clock.
 import json { Json }
 import sim
+import unix
 import server/scenarios {
   CommandResult, FakeResponse, PeerRequest, Peers, peer_address, run_command, set_peer,
   start_command, wait, write_file,
@@ -303,5 +304,52 @@ test "whatever fails, only a check that its service passed is reported as passed
     }
 
     expect run_command("plan checks").stdout.ends_with("(2 passed, 1 failed, 1 skipped)\n")
+  })
+}
+
+// ## Interrupts
+
+test "a signal stops the calls at once, and the report keeps the answers so far" {
+  signal = each(unix.SignalKind.int, :term, :hup)
+  script: List<Scripted> = [
+    Scripted { id: "good" },
+    Scripted { id: "bad", conduct: :finds_fault },
+    Scripted { id: "in-flight", delay_ms: 3_000 },
+    Scripted { id: "retrying", conduct: :is_busy },
+    Scripted { id: "queued" },
+    Scripted { id: "last", needs: ["in-flight", "bad"] },
+  ]
+  with_checks(script, () => {
+    process = start_command("plan checks --parallel 2 --attempts 9")
+    wait(2s)
+    calls = Peers.asked.size
+    process.signal(signal)
+    expect process.wait_for_exit(100ms) == Int(signal.exit_code())
+    expect Peers.asked.size == calls
+    expect process.stdout() == """
+      Stow plan checks for Petrel
+
+      passed       good (lashing, bay 2)
+      failed       bad (lashing, bay 2)
+      interrupted  in-flight (lashing, bay 2)
+      interrupted  retrying (lashing, bay 2)
+      interrupted  queued (lashing, bay 2)
+      skipped      last (lashing, bay 2)
+                     root cause: bad (failed)
+                     root cause: in-flight (interrupted)
+
+      Result: failed (1 passed, 1 failed, 3 interrupted, 1 skipped)
+
+      """
+  })
+}
+
+test "a signal also stops the workers that have nothing to do" {
+  with_checks([Scripted { id: "a", conduct: :hangs }], () => {
+    process = start_command("plan checks --attempts 1")
+    wait(1s)
+    process.signal(:int)
+    expect process.wait_for_exit(100ms) == 130
+    expect process.stdout().ends_with("Result: inconclusive (1 interrupted)\n")
   })
 }
