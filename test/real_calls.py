@@ -1,0 +1,116 @@
+#!/usr/bin/env python3
+"""Runs the built program, $PROGRAM, over real sockets, with real signals and at full size."""
+import collections
+import json
+import os
+import pathlib
+import signal
+import subprocess
+import sys
+import threading
+
+EXAMPLE = pathlib.Path(__file__).resolve().parent.parent / "example"
+sys.dont_write_bytecode = True
+sys.path.insert(0, str(EXAMPLE))
+import services
+
+calls = collections.Counter()
+is_hanging = threading.Event()
+
+
+class Unreliable(services.Handler):
+    """Misbehaves as the check's id says."""
+
+    def answer(self, question):
+        name = question["check"]
+        calls[name] += 1
+        if name == "hangs":
+            is_hanging.set()
+            self.rfile.read()
+        elif name == "stalls":
+            self.wfile.write(b'HTTP/1.1 200 OK\r\ncontent-length: 99\r\n\r\n{"check"')
+            self.rfile.read()
+        elif name == "breaks-off" and calls[name] < 3:
+            length = b"content-length: 99\r\n" if calls[name] == 1 else b""
+            self.wfile.write(b"HTTP/1.1 200 OK\r\n" + length + b'\r\n{"check"')
+            self.close_connection = True
+        elif name == "busy" and calls[name] < 3:
+            self.respond(503, {})
+        else:
+            super().answer(question)
+
+
+def check(name, needs=(), kind="lashing", bay=2):
+    return {"id": name, "kind": kind, "bay": bay, "needs": list(needs)}
+
+
+def save(name, value):
+    pathlib.Path(name).write_text(json.dumps(value))
+    return name
+
+
+def start(environment, *arguments):
+    command = [os.environ["PROGRAM"], *arguments]
+    return subprocess.Popen(command, env=environment, stdout=subprocess.PIPE, text=True)
+
+
+def expect_result(process, exit_code, result):
+    try:
+        report, _ = process.communicate(timeout=120)
+    finally:
+        process.kill()
+    assert report.endswith(f"Result: {result}\n"), report[-2000:]
+    assert process.returncode == exit_code, process.returncode
+    return report
+
+
+def test_example(environment):
+    process = start(environment, EXAMPLE / "plan.json", EXAMPLE / "checks.json")
+    expect_result(process, 1, "failed (1 passed, 2 failed, 2 skipped)")
+
+
+def test_broken_responses(environment):
+    checks = save("checks", {"checks": [check("stalls"), check("breaks-off"), check("busy")]})
+    process = start(environment, EXAMPLE / "plan.json", checks, "--timeout", "2s")
+    assert "timed out    stalls" in expect_result(process, 3, "inconclusive (2 passed, 1 timed out)")
+
+
+def test_interrupt(environment):
+    checks = save("checks", {"checks": [check("a"), check("hangs", ["a"]), check("b", ["hangs"])]})
+    process = start(environment, EXAMPLE / "plan.json", checks, "--timeout", "1m")
+    assert is_hanging.wait(60)
+    process.terminate()
+    expect_result(process, -signal.SIGTERM, "inconclusive (1 passed, 1 interrupted, 1 skipped)")
+
+
+def test_largest_ship(environment):
+    """24,000 containers, and two chains of 10,000 checks: one that runs and one that's skipped."""
+    def container(bay, row, tier):
+        weight_kg = 9000 if bay in (7, 31) else 3000
+        classes = ["3"] if tier == 0 else []
+        return dict(id=f"{bay}-{row}-{tier}", row=row, tier=tier, weight_kg=weight_kg, hazard_classes=classes)
+
+    bays = [
+        {"number": bay, "containers": [container(bay, row, tier) for row in range(24) for tier in range(20)]}
+        for bay in range(50)
+    ]
+    kinds = ["stack_weight", "lashing", "segregation"]
+    checks = [check(f"{kind}-{bay}", [], kind, bay) for bay in range(50) for kind in kinds]
+    checks += [check("skipped-0", [each["id"] for each in checks]), check("run-0")]
+    for chain in ["skipped", "run"]:
+        checks += [check(f"{chain}-{n}", [f"{chain}-{n - 1}"], bay=50) for n in range(1, 10000)]
+
+    plan = save("plan", {"vessel": "Giant", "bays": bays + [{"number": 50, "containers": []}]})
+    save("checks", {"checks": checks})
+    result = "failed (10148 passed, 2 failed, 10000 skipped)"
+    one, many = (
+        expect_result(start(environment, plan, "checks", "--parallel", count), 1, result)
+        for count in ["1", "256"]
+    )
+    assert one == many
+    assert one.count("root cause: stack_weight-7 ") == one.count("root cause: stack_weight-31 ") == 10000
+
+
+with services.serving(Unreliable) as served:
+    for test in [test_example, test_broken_responses, test_interrupt, test_largest_ship]:
+        test(served)
