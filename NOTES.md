@@ -15,3 +15,19 @@
 4. The same outcomes give the same report, byte for byte, in whatever order they came.
 5. Every check whose prerequisites pass gets its turn, whatever happens to the others.
 6. After an interrupt no new call is made, and the report keeps the answers that had come.
+
+## Other rules
+- The report follows the order of the checks file, except that a prerequisite moves ahead of the
+  first check that needs it. A check's violations are sorted.
+- A check is for one bay. Only the listed checks are run, so a pass says nothing of other bays.
+- A plan is refused if it repeats a bay or a container, puts two containers in one slot, or has a
+  negative position or a weight that isn't a whole number above 0.
+- The checks are refused if there are none, an id is repeated, a bay or a prerequisite is unknown,
+  or prerequisites form a cycle.
+- Either file is refused for an unknown field, or a name that's blank or has control characters.
+- Both services' addresses have to be set, even if the checks need only one.
+- A status that isn't 200 or temporary is `no answer`, with no retry. So is an answer that can't be
+  read, is over 16 MiB, names another check, or passes while listing violations.
+- A check keeps its place among the `--parallel` ones while it waits to be tried again.
+- After a signal, a check is `interrupted` if it was ready, in flight or waiting to be tried again.
+  Those behind it are `skipped`.
