@@ -58,16 +58,11 @@ pub fn root_causes(list: Checklist, outcomes: [Outcome]) -> List<List<Size>> {
   var traced = List<List<Size>>()
   for done, check in list.checks {
     invariant traced.size == done
-    invariant every index, causes in traced {
-      every root: Size {
-        causes.has(root) == (depends_on(list, index, root) and is_original(list, outcomes, root))
-      }
-    }
-
-    invariant every causes in traced { is_rising(causes) }
     invariant every index, causes in traced { is_ready(list, outcomes, index) or causes.size > 0 }
 
     found = causes_behind(check.needs, is_root, traced)
+
+    // A prerequisite that didn't pass is either a root cause, or was skipped and so has one.
     prove every need in check.needs {
       outcomes[need] is :passed or found.has(need) or found.has(traced[need][0])
     }

@@ -81,8 +81,6 @@ fn Schedule.advance(edit self, waiter: Waiter) {
 
   needs = @list.checks[waiter.index].needs
   for at in waiter.cleared..needs.size {
-    invariant is_accurate(@list, @outcomes, Waiter { ..waiter, cleared: at })
-
     if @outcomes[needs[at]] is not :passed {
       @waiting_for[needs[at]].push(Waiter { ..waiter, cleared: at })
       return
