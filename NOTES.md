@@ -15,6 +15,7 @@
 4. The same outcomes give the same report, byte for byte, in whatever order they came.
 5. Every check whose prerequisites pass gets its turn, whatever happens to the others.
 6. After an interrupt no new call is made, and the report keeps the answers that had come.
+7. A check is never sent more often than `--attempts` allows.
 
 ## Other rules
 - The report follows the order of the checks file, except that a prerequisite moves ahead of the
@@ -28,6 +29,8 @@
 - Both services' addresses have to be set, even if the checks need only one.
 - A status that isn't 200 or temporary is `no answer`, with no retry. So is an answer that can't be
   read, is over 16 MiB, names another check, or passes while listing violations.
+- A call that's dropped is logged and uses up an attempt, even if the service had just closed a
+  reused connection. A retry always opens a new connection, so that can cost only the first attempt.
 - A check keeps its place among the `--parallel` ones while it waits to be tried again.
 - After a signal, a check is `interrupted` if it was ready, in flight or waiting to be tried again.
   Those behind it are `skipped`.

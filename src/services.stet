@@ -47,7 +47,7 @@ pub fn Services.run(self, stow_plan: Plan, check: Check) -> Outcome {
   question = protocol.question(stow_plan, check)
   var has_timed_out = false, delay = first_delay
   for attempt in 1..=@max_attempts {
-    sent = @send(check.kind, question)
+    sent = @send(check.kind, question, is_retry: attempt > 1)
     match classify(sent, check.id) {
       :settled(ending) => return ending
       :timed_out => has_timed_out = true
@@ -66,11 +66,15 @@ pub fn Services.run(self, stow_plan: Plan, check: Check) -> Outcome {
   if has_timed_out { :timed_out } else { :unavailable }
 }
 
-fn Services.send(self, kind: Kind, question: Str) -> web.SendResult {
+fn Services.send(self, kind: Kind, question: Str, is_retry: Bool) -> web.SendResult {
   call = web.Request {
     method: "POST",
+    // A retry gets a new connection, so that stale ones can't use up a check's attempts.
+    headers: if is_retry { [("connection", "close")] } else { [] },
     body: :json(question),
-    effect: :reads,
+    // The call only reads, but the client would then resend one that was dropped on a reused
+    // connection. That would be an attempt that `run` neither counts nor logs.
+    effect: :once,
     timeout: @timeout,
     truncate_body: true,  // This keeps an error's status and Retry-After if its body breaks off.
   }

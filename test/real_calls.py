@@ -21,9 +21,12 @@ is_hanging = threading.Event()
 class Unreliable(services.Handler):
     """Misbehaves as the check's id says."""
 
+    calls_on_connection = 0
+
     def answer(self, question):
         name = question["check"]
         calls[name] += 1
+        self.calls_on_connection += 1
         if name == "hangs":
             is_hanging.set()
             self.rfile.read()
@@ -33,6 +36,10 @@ class Unreliable(services.Handler):
         elif name == "breaks-off" and calls[name] < 3:
             length = b"content-length: 99\r\n" if calls[name] == 1 else b""
             self.wfile.write(b"HTTP/1.1 200 OK\r\n" + length + b'\r\n{"check"')
+            self.close_connection = True
+        elif name.startswith("dropped") and calls[name] == 1:
+            self.close_connection = True
+        elif name.startswith("no-reuse") and self.calls_on_connection > 1:
             self.close_connection = True
         elif name == "busy" and calls[name] < 3:
             self.respond(503, {})
@@ -49,9 +56,9 @@ def save(name, value):
     return name
 
 
-def start(environment, *arguments):
+def start(environment, *arguments, log=None):
     command = [os.environ["PROGRAM"], *arguments]
-    return subprocess.Popen(command, env=environment, stdout=subprocess.PIPE, text=True)
+    return subprocess.Popen(command, env=environment, stdout=subprocess.PIPE, stderr=log, text=True)
 
 
 def expect_result(process, exit_code, result):
@@ -73,6 +80,27 @@ def test_broken_responses(environment):
     checks = save("checks", {"checks": [check("stalls"), check("breaks-off"), check("busy")]})
     process = start(environment, EXAMPLE / "plan.json", checks, "--timeout", "2s")
     assert "timed out    stalls" in expect_result(process, 3, "inconclusive (2 passed, 1 timed out)")
+
+
+def test_dropped_call(environment):
+    """A dropped call is one logged attempt. With one worker its connection is reused, and with two it's new."""
+    for attempts, exit_code, result in [(1, 3, "inconclusive (1 passed, 1 no answer)"), (2, 0, "passed (2 passed)")]:
+        for workers in [1, 2]:
+            name = f"dropped-{attempts}-{workers}"
+            checks = save("checks", {"checks": [check("a"), check(name)]})
+            options = ["--attempts", str(attempts), "--parallel", str(workers)]
+            with open("log", "w") as log:
+                expect_result(start(environment, EXAMPLE / "plan.json", checks, *options, log=log), exit_code, result)
+            assert calls[name] == attempts, calls[name]
+            [logged] = pathlib.Path("log").read_text().splitlines()
+            assert logged.startswith(f"stowcheck: {name}: attempt 1 of {attempts}: "), logged
+
+
+def test_stale_connections(environment):
+    """A service that drops every call on a reused connection costs each check at most one attempt."""
+    checks = save("checks", {"checks": [check(f"no-reuse-{n}") for n in range(64)]})
+    process = start(environment, EXAMPLE / "plan.json", checks, "--attempts", "2")
+    expect_result(process, 0, "passed (64 passed)")
 
 
 def test_interrupt(environment):
@@ -112,5 +140,12 @@ def test_largest_ship(environment):
 
 
 with services.serving(Unreliable) as served:
-    for test in [test_example, test_broken_responses, test_interrupt, test_largest_ship]:
+    for test in [
+        test_example,
+        test_broken_responses,
+        test_dropped_call,
+        test_stale_connections,
+        test_interrupt,
+        test_largest_ship,
+    ]:
         test(served)
