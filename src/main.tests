@@ -137,6 +137,24 @@ test "as many checks run at once as --parallel allows" {
   })
 }
 
+test "by default, 8 checks run at once" {
+  script = List.filled_by(9, index => Scripted { id: "c{index}", delay_ms: 2_000 })
+  with_checks(script, () => {
+    process = start_command("plan checks")
+    wait(1s)
+    expect Peers.asked.size == 8
+    expect process.wait_for_exit(4s) == 0
+  })
+}
+
+test "by default, a check gets 3 attempts of 10 s each" {
+  (delay_ms, calls, code) = each((9_800, 1, 0), (10_200, 3, 3))
+  with_checks([Scripted { id: "a", delay_ms }], () => {
+    expect run_command("plan checks").exit_code == code
+    expect Peers.asked.size == calls
+  })
+}
+
 test "a slow check holds up only those that need it" {
   script: List<Scripted> = [
     Scripted { id: "slow", delay_ms: 5_000 },
@@ -168,6 +186,7 @@ test "bad input exits with 2 before any call" {
     ("checks checks", "can't use the plan: "),
     ("plan cycle", "can't use the checks: prerequisites form a cycle: a needs a"),
     ("plan checks --parallel 0", "--parallel"),
+    ("plan checks --parallel 257", "--parallel"),
     ("plan checks --attempts 0", "--attempts"),
     ("plan checks --timeout 0s", "--timeout"),
   )

@@ -8,14 +8,18 @@ fn busy(seconds: Str) -> web.SendResult {
 
 data Trial { ending: Outcome, urls: List<Text>, elapsed: Duration }
 
-// Runs one check, with up to three attempts, against a service that gives these replies.
-fn trial(take replies: List<web.SendResult>, kind: Kind = :lashing) -> Trial {
+// Runs one check against a service that gives these replies.
+fn trial(
+  take replies: List<web.SendResult>,
+  kind: Kind = :lashing,
+  max_attempts: Attempts = 3,
+) -> Trial {
   sim.set_max_delay(0ms)
   both = Services {
     weight_lashing: web.Client { site: web.site("https://weight.example") },
     dangerous_goods: web.Client { site: web.site("https://goods.example") },
     timeout: 1s,
-    max_attempts: 3,
+    max_attempts,
   }
 
   stow_plan = Plan { vessel: "Petrel", bays: [plan.Bay { number: 2, containers: [] }] }
@@ -52,6 +56,30 @@ test "a temporary error is tried again, after a growing wait" {
   expect 750ms <= run.elapsed <= 1500ms
 }
 
+// A source of random numbers that always gives the lowest one, or the highest.
+type Extreme = lowest | highest
+
+Extreme is Random {
+  forward bytes
+  fn below(self, limit: Int) -> Int {
+    if self is :lowest { 0 } else { limit - 1 }
+  }
+}
+
+test "the wait starts at 0.5 s and doubles up to 8 s, less up to half" {
+  (draw, percent) = each((Extreme.highest, 100), (:lowest, 50))
+  var total = 0s
+  for done, wait in [500ms, 1s, 2s, 4s, 8s, 8s, 8s] {
+    total += wait * percent / 100
+    attempts = done + 2
+    run = with Random = draw {
+      trial(List.filled(attempts, web.reply(503)), max_attempts: attempts)
+    }
+
+    expect run.urls.size == attempts and run.elapsed == total
+  }
+}
+
 test "a failed check or a lasting error isn't tried again" {
   failure = web.reply(200, `{"check": "a", "verdict": "failed"}`)
   expect trial([failure, pass()]).ending == :failed([])
@@ -60,6 +88,11 @@ test "a failed check or a lasting error isn't tried again" {
     web.reply(each(202, 302, 400, 404, 501), `{"check": "a", "verdict": "passed"}`),
     web.reply(200, "<html>"),
     :not_sent(:tls_mismatch),
+    :response(web.Response {
+      status: 200,
+      body: copy `{"check": "a", "verdict": "passed"}`.bytes,
+      truncated: true,
+    }),
   )
   run = trial([problem, pass()])
   expect run.ending is :error(_) and run.urls.size == 1

@@ -1,6 +1,7 @@
 #!/usr/bin/env python3
 """Runs the built program, $PROGRAM, over real sockets, with real signals and at full size."""
 import collections
+import contextlib
 import json
 import os
 import pathlib
@@ -41,10 +42,21 @@ class Unreliable(services.Handler):
             self.close_connection = True
         elif name.startswith("no-reuse") and self.calls_on_connection > 1:
             self.close_connection = True
+        elif name.startswith("padded"):
+            self.respond_padded(name)
         elif name == "busy" and calls[name] < 3:
             self.respond(503, {})
         else:
             super().answer(question)
+
+    def respond_padded(self, name):
+        """Sends a pass and then spaces, so that the body is still a valid pass if it's cut short."""
+        _, framing, size = name.split("-")
+        body = json.dumps({"check": name, "verdict": "passed"}).encode().ljust(int(size))
+        length = f"content-length: {size}\r\n" if framing == "sized" else ""
+        self.close_connection = True
+        with contextlib.suppress(ConnectionError):  # The program may stop reading at its limit.
+            self.wfile.write(f"HTTP/1.1 200 OK\r\nconnection: close\r\n{length}\r\n".encode() + body)
 
 
 def check(name, needs=(), kind="lashing", bay=2):
@@ -103,6 +115,18 @@ def test_stale_connections(environment):
     expect_result(process, 0, "passed (64 passed)")
 
 
+def test_largest_answer(environment):
+    """An answer of 16 MiB is read. One more byte makes it no answer, and it isn't asked for again."""
+    limit = 16 << 20
+    for framing in ["sized", "unsized"]:
+        largest, too_large = f"padded-{framing}-{limit}", f"padded-{framing}-{limit + 1}"
+        checks = save("checks", {"checks": [check(largest), check(too_large)]})
+        process = start(environment, EXAMPLE / "plan.json", checks, "--timeout", "1m")
+        report = expect_result(process, 3, "inconclusive (1 passed, 1 no answer)")
+        assert f"no answer    {too_large}" in report and "the answer is too large" in report, report
+        assert calls[largest] == calls[too_large] == 1
+
+
 def test_interrupt(environment):
     checks = save("checks", {"checks": [check("a"), check("hangs", ["a"]), check("b", ["hangs"])]})
     process = start(environment, EXAMPLE / "plan.json", checks, "--timeout", "1m")
@@ -145,6 +169,7 @@ with services.serving(Unreliable) as served:
         test_broken_responses,
         test_dropped_call,
         test_stale_connections,
+        test_largest_answer,
         test_interrupt,
         test_largest_ship,
     ]:
