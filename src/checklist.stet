@@ -41,8 +41,47 @@ pub ChecklistError is Shown {
   }
 }
 
+// Whether the check is the one that the planner wrote, with just its prerequisites.
+spec fn stands_for(check: Check, entry: Entry, checks: [Check]) -> Bool {
+  check.id == entry.id
+    and check.kind == entry.kind
+    and check.bay == entry.bay
+    and check.needs.size == entry.needs.size
+    and every at, need in check.needs { need < checks.size and checks[need].id == entry.needs[at] }
+}
+
+spec fn has_unique_ids(checks: [Check]) -> Bool {
+  every later in 0..checks.size {
+    every earlier in 0..later { checks[earlier].id != checks[later].id }
+  }
+}
+
+// Whether the list has each of the planner's checks once, and no others.
+spec fn is_as_written(list: Checklist, entries: [Entry]) -> Bool {
+  list.checks.size == entries.size
+    and has_unique_ids(list.checks)
+    and every entry in entries {
+      any check in list.checks { stands_for(check, entry, list.checks) }
+    }
+    and every check in list.checks {
+      any entry in entries { stands_for(check, entry, list.checks) }
+    }
+}
+
 // The checks keep the file's order, except that a prerequisite moves ahead of what needs it.
 pub fn parse(source: [u8], stow_plan: Plan) -> Checklist {
+  // No check or prerequisite is lost, added or changed on its way from the decoded file.
+  claim if succeeds {
+    json.decode_strict<ChecksFile>(source) returns file and is_as_written(result, file.checks)
+  }
+
+  // A pass is never about nothing, or about a bay that isn't there.
+  claim if succeeds {
+    result.checks.size > 0 and every check in result.checks {
+      any bay in stow_plan.bays { bay.number == check.bay }
+    }
+  }
+
   // Unknown fields are refused, since a misspelled `needs` would let a check run too early.
   entries = json.decode_strict<ChecksFile>(source).checks
 
@@ -63,8 +102,17 @@ pub fn parse(source: [u8], stow_plan: Plan) -> Checklist {
 
 // Replaces the id of each prerequisite with its index in `entries`.
 fn resolve(entries: [Entry]) -> List<Check> {
+  claim if succeeds {
+    result.size == entries.size
+      and has_unique_ids(result)
+      and every index, check in result { stands_for(check, entries[index], result) }
+  }
+
   var indexes = Map<Text, Size>()
   for index, entry in entries {
+    invariant every id, at in indexes { at < index and entries[at].id == id }
+    invariant every at in 0..index { indexes.get(entries[at].id) == at }
+
     if indexes.has(entry.id) { fail ChecklistError.repeated_id(entry.id) }
     indexes[entry.id] = index
   }
