@@ -1,15 +1,21 @@
 // Decides which check may run next. It makes no calls and doesn't know the time.
+part proofs/schedule
+
 import ./causes { has_passed, is_ready }
 import ./checklist { Checklist }
 import ./outcome { Outcome }
 
-// A check that hasn't started, and how many of its first prerequisites are known to have passed.
-data Waiter { index: Size, cleared: Size }
+type Stage =
+  | waiting(cleared: Size)  // its first `cleared` prerequisites are known to have passed
+  | ready
+  | running
+  | finished
 
-spec fn is_accurate(list: Checklist, outcomes: [Outcome], waiter: Waiter) -> Bool {
-  waiter.index < list.checks.size and every at, need in list.checks[waiter.index].needs {
-    if at < waiter.cleared { has_passed(outcomes, need) }
-  }
+// Where each check is. It's a type of its own because a check is briefly in no queue as it moves.
+type Queues {
+  stages: List<Stage>,
+  waiting_for: List<List<Size>>,  // the checks that wait for each check
+  ready: Deque<Size> = Deque(),
 }
 
 // A check waits for one prerequisite at a time, and moves on to the next when that passes. So a
@@ -17,30 +23,54 @@ spec fn is_accurate(list: Checklist, outcomes: [Outcome], waiter: Waiter) -> Boo
 pub type Schedule {
   pub readonly list: Checklist,
   pub readonly outcomes: List<Outcome>,
-  waiting_for: List<List<Waiter>>,
-  ready: Deque<Size> = Deque(),
+  queues: Queues,
   running: Size = 0,
 }
-  claim @outcomes.size == @list.checks.size and @waiting_for.size == @list.checks.size
-  claim every index in @ready { is_ready(@list, @outcomes, index) }
-  claim every waiters in @waiting_for {
-    every waiter in waiters { is_accurate(@list, @outcomes, waiter) }
+  claim @queues.is_accurate(@list, @outcomes, [])
+  claim @running == @queues.stages.count(stage => stage is :running)
+  // A check that has been handed out stays that way.
+  claim every pub method {
+    @list == old @list and every index in 0..@list.checks.size {
+      if (old self).has_started(index) { @has_started(index) }
+    }
   }
+
+pub spec fn Schedule.is_running(self, index: Int) -> Bool {
+  @queues.stages.get(index) is some(:running)
+}
+
+pub spec fn Schedule.has_finished(self, index: Int) -> Bool {
+  @queues.stages.get(index) is some(:finished)
+}
+
+pub spec fn Schedule.has_started(self, index: Int) -> Bool {
+  @is_running(index) or @has_finished(index)
+}
+
+// Whether all of the check's prerequisites have passed, and it hasn't been handed out.
+pub spec fn Schedule.is_due(self, index: Int) -> Bool {
+  is_ready(@list, @outcomes, index) and not @has_started(index)
+}
+
+// Whether the checks that have finished are just those whose prerequisites passed.
+pub spec fn Schedule.is_complete(self) -> Bool {
+  every index in 0..@list.checks.size { @has_finished(index) == is_ready(@list, @outcomes, index) }
+}
 
 pub fn Schedule.new(list: Checklist) -> Schedule {
   claim result.list == list
   claim every initial in result.outcomes { initial is :unfinished }
+  claim every index in 0..list.checks.size { not result.has_started(index) }
 
   count = list.checks.size
-  var schedule = Schedule {
-    list,
-    outcomes: List.filled(count, Outcome.unfinished),
-    waiting_for: List.filled(count, List<Waiter>()),
+  outcomes = List.filled(count, Outcome.unfinished)
+  var queues = Queues {
+    stages: List.filled(count, Stage.waiting(0)),
+    waiting_for: List.filled(count, List<Size>()),
   }
 
-  for index in 0..count { schedule.advance(Waiter { index, cleared: 0 }) }
-
-  schedule
+  queues.advance_all(list, outcomes, List.filled_by(count, index => Size(index)))
+  Schedule { list, outcomes, queues }
 }
 
 // Hands out the check that has been ready for longest, or none if none is ready just now.
@@ -49,43 +79,92 @@ pub fn Schedule.start_next(edit self) -> Size? {
   claim if result is some(index) { is_ready(@list, @outcomes, index) }
   claim @list == old @list and @outcomes == old @outcomes
 
-  index = try @ready.pop_front()
+  // No check is handed out twice, and none is held back.
+  claim if result is some(index) { not (old self).has_started(index) and @is_running(index) }
+  claim (result is none) == every index in 0..@list.checks.size { not (old self).is_due(index) }
+
+  // No other check counts as handed out.
+  claim every index in 0..@list.checks.size {
+    @is_running(index) == ((old self).is_running(index) or result == index)
+      and @has_finished(index) == (old self).has_finished(index)
+  }
+
+  index = try @queues.ready.pop_front()
+  @queues.stages[index] = :running
   @running += 1
   index
 }
 
 // Records the outcome of a check that `start_next` handed out.
 pub fn Schedule.finish(edit self, index: Size, ending: Outcome) {
-  require @running > 0, @outcomes.get(index) is some(:unfinished)
+  require @queues.stages.get(index) is some(:running)
 
   // No other outcome changes, so the order in which checks finish leaves no trace.
   claim @list == old @list and @outcomes == (old @outcomes).with_item_at(index, ending)
 
+  // Just this check counts as having had its turn.
+  claim every other in 0..@list.checks.size {
+    @has_finished(other) == ((old self).has_finished(other) or other == index)
+      and @has_started(other) == (old self).has_started(other)
+  }
+
   @running -= 1
+  @queues.stages[index] = :finished
   @outcomes[index] = ending
   if ending is :passed {
-    for waiter in replace(edit @waiting_for[index], []) { @advance(waiter) }
+    released = replace(edit @queues.waiting_for[index], [])
+    @queues.advance_all(@list, @outcomes, released)
   }
 }
 
-pub fn Schedule.has_ready(self) -> Bool { not @ready.is_empty() }
+pub fn Schedule.has_ready(self) -> Bool {
+  claim result == any index in 0..@list.checks.size { @is_due(index) }
 
-pub fn Schedule.is_over(self) -> Bool { @ready.is_empty() and @running == 0 }
+  not @queues.ready.is_empty()
+}
+
+pub fn Schedule.is_over(self) -> Bool {
+  // It's over as soon as every check whose prerequisites passed has had its turn, and no sooner.
+  claim result == @is_complete()
+
+  @queues.ready.is_empty() and @running == 0
+}
 
 pub fn Schedule.all_outcomes(self) -> List<Outcome> { @outcomes }
 
-// Has the check wait for its next prerequisite that hasn't passed, or else makes it ready.
-fn Schedule.advance(edit self, waiter: Waiter) {
-  proved require is_accurate(@list, @outcomes, waiter)
-  claim @list == old @list and @outcomes == old @outcomes
+// Puts each of these checks, which are in no queue, in the one where it belongs.
+fn Queues.advance_all(edit self, list: Checklist, outcomes: [Outcome], loose: [Size]) {
+  proved require @is_accurate(list, outcomes, loose)
+  claim @is_accurate(list, outcomes, []) and has_same_turns(old @stages, @stages)
 
-  needs = @list.checks[waiter.index].needs
-  for at in waiter.cleared..needs.size {
-    if @outcomes[needs[at]] is not :passed {
-      @waiting_for[needs[at]].push(Waiter { ..waiter, cleared: at })
+  for done, index in loose {
+    invariant @is_accurate(list, outcomes, loose[done..]) and has_same_turns(old @stages, @stages)
+
+    @advance(list, outcomes, index, proof_only(loose[done + 1..]))
+  }
+}
+
+// Has the check wait for its next prerequisite that hasn't passed, or else makes it ready.
+fn Queues.advance(
+  edit self,
+  list: Checklist,
+  outcomes: [Outcome],
+  index: Size,
+  still_loose: ProofOnly<List<Size>>,
+) {
+  proved require @is_accurate(list, outcomes, [index] + still_loose)
+  claim @is_accurate(list, outcomes, still_loose) and has_same_turns(old @stages, @stages)
+
+  :waiting(cleared) = @stages[index] else panic("only a check that's waiting is in no queue")
+  needs = list.checks[index].needs
+  for at in cleared..needs.size {
+    if outcomes[needs[at]] is not :passed {
+      @stages[index] = :waiting(at)
+      @waiting_for[needs[at]].push(index)
       return
     }
   }
 
-  @ready.push_back(waiter.index)
+  @stages[index] = :ready
+  @ready.push_back(index)
 }

@@ -1,0 +1,73 @@
+// What the schedule's proofs know about its queues.
+part of schedule
+
+// Whether each check's stage agrees with the outcomes, and it's in the queue for that stage, once.
+// The `loose` checks are waiting, but in no queue.
+spec fn Queues.is_accurate(self, list: Checklist, outcomes: [Outcome], loose: [Size]) -> Bool {
+  outcomes.size == list.checks.size
+    and @stages.size == list.checks.size
+    and @waiting_for.size == list.checks.size
+    and @has_true_stages(list, outcomes)
+    and @has_every_check(list, loose)
+    and @has_no_strays(list, outcomes, loose)
+}
+
+spec fn Queues.has_true_stages(self, list: Checklist, outcomes: [Outcome]) -> Bool {
+  every index, check in list.checks {
+    match @stages.get(index) {
+      some(:waiting(cleared)) => outcomes.get(index) is some(:unfinished)
+        and every at, need in check.needs { at >= cleared or has_passed(outcomes, need) }
+      some(:ready | :running) =>
+        outcomes.get(index) is some(:unfinished) and is_ready(list, outcomes, index)
+      some(:finished) => is_ready(list, outcomes, index)
+      none => false
+    }
+  }
+}
+
+// Whether every check that hasn't started is in its queue, or else is loose.
+spec fn Queues.has_every_check(self, list: Checklist, loose: [Size]) -> Bool {
+  every index, stage in @stages {
+    match stage {
+      :waiting(_) => loose.has(index)
+        or (@awaited(list, index) is some(need)
+          and @waiting_for.get(need) is some(waiters)
+          and waiters.has(index))
+      :ready => @ready.items().has(index)
+      :running | :finished => true
+    }
+  }
+}
+
+// Whether no check is in two places, or in one where it doesn't belong.
+spec fn Queues.has_no_strays(self, list: Checklist, outcomes: [Outcome], loose: [Size]) -> Bool {
+  is_distinct(loose)
+    and every index in loose { @stages.get(index) is some(:waiting(_)) }
+    and is_distinct(@ready.items())
+    and every index in @ready { @stages.get(index) is some(:ready) }
+    and every need, waiters in @waiting_for {
+      is_distinct(waiters) and every index in waiters {
+        @awaited(list, index) == need and not has_passed(outcomes, need) and not loose.has(index)
+      }
+    }
+}
+
+// The prerequisite that a check is waiting for.
+spec fn Queues.awaited(self, list: Checklist, index: Int) -> Size? {
+  :waiting(cleared) = try @stages.get(index) else return none
+  (try list.checks.get(index)).needs.get(cleared)
+}
+
+// Whether the same checks are running, and the same ones have finished.
+spec fn has_same_turns(before: [Stage], after: [Stage]) -> Bool {
+  after.size == before.size and every index, stage in before {
+    (stage is :running) == (after[index] is :running)
+      and (stage is :finished) == (after[index] is :finished)
+  }
+}
+
+spec fn is_distinct(indexes: [Size]) -> Bool {
+  every later in 0..indexes.size {
+    every earlier in 0..later { indexes[earlier] != indexes[later] }
+  }
+}
