@@ -21,6 +21,12 @@ pub spec fn is_ready(list: Checklist, outcomes: [Outcome], index: Int) -> Bool {
     and every need in list.checks[index].needs { has_passed(outcomes, need) }
 }
 
+// Whether a run could have left these outcomes: only a check whose prerequisites passed has one.
+pub spec fn is_possible(list: Checklist, outcomes: [Outcome]) -> Bool {
+  outcomes.size == list.checks.size
+    and every index, ending in outcomes { ending is :unfinished or is_ready(list, outcomes, index) }
+}
+
 // Whether the check didn't pass, although nothing held it back.
 spec fn is_original(list: Checklist, outcomes: [Outcome], index: Int) -> Bool {
   is_ready(list, outcomes, index) and not has_passed(outcomes, index)
@@ -50,6 +56,11 @@ pub fn root_causes(list: Checklist, outcomes: [Outcome]) -> List<List<Size>> {
     every need in check.needs { outcomes[need] is :passed or not result[index].is_empty() }
   }
 
+  // A check that could be sent is never taken for a skipped one.
+  claim if is_possible(list, outcomes) {
+    every index, causes in result { causes.is_empty() == is_ready(list, outcomes, index) }
+  }
+
   is_root = List.filled_by(outcomes.size, index => {
     outcomes[index] is not :passed
       and list.checks[index].needs.all(need => outcomes[need] is :passed)
@@ -59,6 +70,9 @@ pub fn root_causes(list: Checklist, outcomes: [Outcome]) -> List<List<Size>> {
   for done, check in list.checks {
     invariant traced.size == done
     invariant every index, causes in traced { is_ready(list, outcomes, index) or causes.size > 0 }
+    invariant if is_possible(list, outcomes) {
+      every index, causes in traced { causes.size == 0 or not is_ready(list, outcomes, index) }
+    }
 
     found = causes_behind(check.needs, is_root, traced)
 
@@ -67,6 +81,7 @@ pub fn root_causes(list: Checklist, outcomes: [Outcome]) -> List<List<Size>> {
       outcomes[need] is :passed or found.has(need) or found.has(traced[need][0])
     }
 
+    prove found.size == 0 or found.has(found[0])
     traced.push(found)
   }
 

@@ -1,6 +1,6 @@
 // The report on a run. It's made from the outcomes alone, and has no times or counts of attempts.
 import printf
-import ./causes
+import ./causes { is_possible, is_ready }
 import ./checklist { Checklist }
 import ./outcome { Outcome }
 
@@ -25,6 +25,43 @@ table status_of(ending: Outcome, has_causes: Bool) -> Status {
   :unfinished               | false => :interrupted
 }
 
+// Whether the status is the truth about a check that ended this way.
+spec fn is_true_of(status: Status, ending: Outcome, could_be_sent: Bool) -> Bool {
+  (status is :passed) == (ending is :passed)
+    and (status is :failed) == (ending is :failed(_))
+    and (status is :timed_out) == (ending is :timed_out)
+    and (status is :no_answer) == (ending is :unavailable | :error(_))
+    and (status is :interrupted) == (ending is :unfinished and could_be_sent)
+    and (status is :skipped) == not could_be_sent
+}
+
+// What the report says about a check. `roots` has the index of each root cause.
+data Finding { status: Status, roots: List<Size> }
+
+fn findings_of(list: Checklist, outcomes: [Outcome]) -> List<Finding> {
+  proved require is_possible(list, outcomes)
+  claim result.size == outcomes.size
+  claim every index, finding in result {
+    is_true_of(finding.status, outcomes[index], is_ready(list, outcomes, index))
+  }
+
+  claim result.map(finding => finding.roots) == causes.root_causes(list, outcomes)
+
+  // The planner is never left without a reason for a skip, or sent to another skip or to a pass.
+  claim every finding in result {
+    (finding.status is :skipped) == (finding.roots.size > 0) and every root in finding.roots {
+      root < result.size and result[root].status is not (:passed | :skipped)
+    }
+  }
+
+  var findings = List<Finding>()
+  for index, roots in take causes.root_causes(list, outcomes) {
+    findings.push(Finding { status: status_of(outcomes[index], not roots.is_empty()), roots })
+  }
+
+  findings
+}
+
 pub type Verdict = passed | failed | inconclusive
 
 // What the outcomes say about the plan as a whole.
@@ -37,25 +74,25 @@ pub fn verdict(outcomes: [Outcome]) -> Verdict {
 }
 
 pub fn render(vessel: Str, list: Checklist, outcomes: [Outcome]) -> Text {
-  roots = causes.root_causes(list, outcomes)
-  statuses =
-    List.filled_by(outcomes.size, index => status_of(outcomes[index], not roots[index].is_empty()))
+  proved require is_possible(list, outcomes)
+
+  findings = findings_of(list, outcomes)
   indent = " ".repeat(label_width + 2)
 
   var text = "Stow plan checks for {vessel}\n\n"
   for index, check in list.checks {
-    label = statuses[index].label.pad_end(label_width)
+    label = findings[index].status.label.pad_end(label_width)
     text.add("{label}{check.id} ({check.kind.label}, bay {check.bay})\n")
     for detail in details(outcomes[index]) {
       text.add("{indent}{printf.replace_control_chars(detail)}\n")
     }
 
-    for root in roots[index] {
-      text.add("{indent}root cause: {list.checks[root].id} ({statuses[root].label})\n")
+    for root in findings[index].roots {
+      text.add("{indent}root cause: {list.checks[root].id} ({findings[root].status.label})\n")
     }
   }
 
-  text.add("\nResult: {verdict(outcomes).name} ({tally(statuses)})\n")
+  text.add("\nResult: {verdict(outcomes).name} ({tally(findings)})\n")
   text
 }
 
@@ -69,10 +106,10 @@ fn details(ending: Outcome) -> List<Text> {
 }
 
 // Returns a text such as "3 passed, 1 skipped".
-fn tally(statuses: [Status]) -> Text {
+fn tally(findings: [Finding]) -> Text {
   var parts = List<Text>()
   for status in Status.all {
-    count = statuses.count(other => other == status)
+    count = findings.count(finding => finding.status == status)
     if count > 0 { parts.push("{count} {status.label}") }
   }
 

@@ -1,5 +1,6 @@
 // Runs the checks in parallel, each as soon as it's ready and a worker is free.
 import tasks
+import ./causes { is_possible }
 import ./checklist { Checklist }
 import ./outcome { Outcome }
 import ./plan { Plan }
@@ -9,7 +10,7 @@ import ./services { Services }
 // Each call needs a connection, and this many for each service fit in the usual 1,024 open files.
 pub type Parallelism = Int where 1 <= it <= 256
 
-shared port Board = Schedule { start_next, finish, has_ready, is_over, all_outcomes }
+shared port Board = Schedule { start_next, finish, has_ready, is_over, outcomes_of }
 
 // Returns each check's outcome, in the checklist's order.
 pub fn run_checks(
@@ -18,6 +19,8 @@ pub fn run_checks(
   list: Checklist,
   workers: Parallelism,
 ) -> List<Outcome> {
+  claim is_possible(list, result)
+
   changed = tasks.Notify.new()
   with Board = Schedule(list) {
     tasks.each_index(workers, _ => {
@@ -28,7 +31,7 @@ pub fn run_checks(
       }
     })
 
-    Board.all_outcomes()
+    Board.outcomes_of(list)
   }
 }
 

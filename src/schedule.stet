@@ -1,7 +1,7 @@
 // Decides which check may run next. It makes no calls and doesn't know the time.
 part proofs/schedule
 
-import ./causes { has_passed, is_ready }
+import ./causes { has_passed, is_possible, is_ready }
 import ./checklist { Checklist }
 import ./outcome { Outcome }
 
@@ -130,7 +130,14 @@ pub fn Schedule.is_over(self) -> Bool {
   @queues.ready.is_empty() and @running == 0
 }
 
-pub fn Schedule.all_outcomes(self) -> List<Outcome> { @outcomes }
+// It's given the list because a proof can't tell which one a schedule that tasks share was made
+// from.
+pub fn Schedule.outcomes_of(self, list: Checklist) -> List<Outcome> {
+  require list == @list
+  claim result == @outcomes and is_possible(list, result)
+
+  @outcomes
+}
 
 // Puts each of these checks, which are in no queue, in the one where it belongs.
 fn Queues.advance_all(edit self, list: Checklist, outcomes: [Outcome], loose: [Size]) {
