@@ -14,6 +14,7 @@ table Status  | label: Str {
 }
 
 const label_width = 13
+const indent: Text = " ".repeat(label_width + 2)
 
 // A check that's unfinished, though nothing held it back, was stopped by an interrupt.
 table status_of(ending: Outcome, has_causes: Bool) -> Status {
@@ -73,27 +74,70 @@ pub fn verdict(outcomes: [Outcome]) -> Verdict {
   if outcomes.all(ending => ending is :passed) { :passed } else { :inconclusive }
 }
 
-pub fn render(vessel: Str, list: Checklist, outcomes: [Outcome]) -> Text {
+// The word that the report owes a check. It's kept apart from `Status`, whose labels it checks.
+spec fn true_label(list: Checklist, outcomes: [Outcome], index: Int) -> [u8] {
+  if not is_ready(list, outcomes, index) { return "skipped" }
+  match outcomes.get(index) else :unfinished {
+    :passed => "passed"
+    :failed(_) => "failed"
+    :timed_out => "timed out"
+    :unavailable | :error(_) => "no answer"
+    :unfinished => "interrupted"
+  }
+}
+
+// The lines that the report owes a check: its status and name, any details, and its root causes.
+spec fn true_lines(list: Checklist, outcomes: [Outcome], index: Size, roots: [Size]) -> [u8] {
+  check = list.checks.get(index) else return []
+  true_label(list, outcomes, index).pad_end(label_width, ' ')
+    + "{check.id} ({check.kind.label}, bay {check.bay})\n"
+    + detail_lines(outcomes.get(index) else :unfinished)
+    + roots.flat_map(root => true_cause_line(list, outcomes, root))
+}
+
+spec fn true_cause_line(list: Checklist, outcomes: [Outcome], root: Size) -> [u8] {
+  check = list.checks.get(root) else return []
+  "{indent}root cause: {check.id} (" + true_label(list, outcomes, root) + ")\n"
+}
+
+pub fn render(vessel: Str, list: Checklist, outcomes: [Outcome]) -> Text uses nothing {
   proved require is_possible(list, outcomes)
 
+  spec roots = causes.root_causes(list, outcomes)
+  spec body = range_list(0, outcomes.size)
+    .flat_map(index => true_lines(list, outcomes, Size(index), roots[index]))
+  claim result
+    == "Stow plan checks for {vessel}\n\n"
+      + body
+      + "\nResult: {verdict(outcomes).name} ({tally(findings_of(list, outcomes))})\n"
+
   findings = findings_of(list, outcomes)
-  indent = " ".repeat(label_width + 2)
-
   var text = "Stow plan checks for {vessel}\n\n"
-  for index, check in list.checks {
-    label = findings[index].status.label.pad_end(label_width)
-    text.add("{label}{check.id} ({check.kind.label}, bay {check.bay})\n")
-    for detail in details(outcomes[index]) {
-      text.add("{indent}{printf.replace_control_chars(detail)}\n")
-    }
-
-    for root in findings[index].roots {
-      text.add("{indent}root cause: {list.checks[root].id} ({findings[root].status.label})\n")
-    }
-  }
+  for index in 0..outcomes.size { text.add(lines_about(list, outcomes, findings, index)) }
 
   text.add("\nResult: {verdict(outcomes).name} ({tally(findings)})\n")
   text
+}
+
+fn lines_about(list: Checklist, outcomes: [Outcome], findings: [Finding], index: Size) -> Text {
+  proved require is_possible(list, outcomes)
+    and findings == findings_of(list, outcomes)
+    and index < outcomes.size
+  claim result == true_lines(list, outcomes, index, findings[index].roots)
+
+  check = list.checks[index]
+  label = findings[index].status.label.pad_end(label_width)
+  var text = "{label}{check.id} ({check.kind.label}, bay {check.bay})\n"
+  text.add(detail_lines(outcomes[index]))
+  for root in findings[index].roots {
+    text.add("{indent}root cause: {list.checks[root].id} ({findings[root].status.label})\n")
+  }
+
+  text
+}
+
+fn detail_lines(ending: Outcome) -> Text {
+  details(ending).map(detail => "{indent}{printf.replace_control_chars(detail)}\n").join("")
 }
 
 fn details(ending: Outcome) -> List<Text> {
