@@ -10,6 +10,7 @@ import settings
 import sockets
 import system
 import web
+import ./causes { is_possible }
 import ./checklist
 import ./plan
 import ./report
@@ -64,6 +65,26 @@ fn unusable(what: Str, problem: Str) -> Failure {
 }
 
 fn run(options: Options) -> report.Verdict {
+  claim never uses network except [runner.run_checks]
+  claim runner.run_checks.calls.size <= 1
+
+  // The checks that are run are the ones that were read.
+  claim before runner.run_checks(_, run_plan, run_list, _) {
+    plan.parse returned run_plan and checklist.parse returned run_list
+  }
+
+  // What's printed is the report on their outcomes.
+  claim before io.write_stdout(text) {
+    any runner.run_checks(_, run_plan, run_list, _) returned ended {
+      is_possible(run_list, ended) and text == report.render(run_plan.vessel, run_list, ended)
+    }
+  }
+
+  claim if succeeds {
+    io.write_stdout returned _
+      and any runner.run_checks returned ended { result == report.verdict(ended) }
+  }
+
   stow_plan = plan.parse(io.read(options.plan_file.path())) catch e { fail unusable("plan", "{e}") }
   list = checklist.parse(io.read(options.checks_file.path()), stow_plan) catch e {
     fail unusable("checks", "{e}")
@@ -90,6 +111,13 @@ fn run(options: Options) -> report.Verdict {
 }
 
 fn main() -> u8 {
+  claim never uses network except [run]
+
+  // Once the options are read, exit code 0 means that the plan passed, and 1 that it failed.
+  claim if run called {
+    (result == 0) == (run returned :passed) and (result == 1) == (run returned :failed)
+  }
+
   options = cli.read<Options>("stowcheck") catch e { return cli.report(e) }
   verdict = run(options) catch failure {
     return match failure {

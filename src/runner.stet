@@ -20,19 +20,44 @@ pub fn run_checks(
   workers: Parallelism,
 ) -> List<Outcome> {
   claim is_possible(list, result)
+  claim never uses network except [run_next]
+  claim never uses Board.start_next except [run_next]
+  claim never uses Board.finish except [run_next]
 
   changed = tasks.Notify.new()
   with Board = Schedule(list) {
-    tasks.each_index(workers, _ => {
-      while wait_for_next(changed) is some(index) {
-        ending = both.run(stow_plan, list.checks[index])
-        Board.finish(index, ending)
-        changed.wake_all()
-      }
-    })
-
+    tasks.each_index(workers, _ => while run_next(both, stow_plan, list, changed) {})
     Board.outcomes_of(list)
   }
+}
+
+// Gives the next check its turn. Returns false if this worker has nothing more to do.
+fn run_next(both: Services, stow_plan: Plan, list: Checklist, changed: tasks.Notify) -> Bool {
+  claim never uses network except [Services.run]
+
+  // It asks about just the check that was handed out, and only once.
+  claim Board.start_next.calls.size <= 1 and Services.run.calls.size <= 1
+  claim before Services.run(_, asked_plan, check) {
+    last Board.start_next returned some(index)
+      and list.checks.get(index) == check
+      and asked_plan == stow_plan
+  }
+
+  // What came of that is recorded, under that check.
+  claim before Board.finish(index, ending) {
+    last Board.start_next returned some(started)
+      and started == index
+      and last Services.run returned given
+      and given == ending
+  }
+
+  claim after Board.start_next returned some(index) { Board.finish(index) called }
+
+  index = wait_for_next(changed) else return false
+  ending = both.run(stow_plan, list.checks[index])
+  Board.finish(index, ending)
+  changed.wake_all()
+  true
 }
 
 // Returns none once no more checks can become ready, or the task is canceled.
