@@ -34,6 +34,11 @@ spec fn is_pass(sent: web.SendResult, id: Str) -> Bool {
     and protocol.says_passed(response.body, id)
 }
 
+// Whether the time ran out while connecting, waiting for the response or reading it.
+spec fn is_timeout(sent: web.SendResult) -> Bool {
+  sent is :timed_out | :not_sent(:timed_out) | :truncated(_, :timed_out | :stalled | :out_of_time)
+}
+
 // Asks the check's service about it. The outcome is `:unfinished` only if the task is canceled.
 //
 // This doesn't use `web.Retry`, which reports just the last attempt. The outcome would then depend
@@ -44,9 +49,26 @@ pub fn Services.run(self, stow_plan: Plan, check: Check) -> Outcome {
     any web.Client.send returned sent { is_pass(sent, check.id) }
   }
 
+  // Nor is a pass ever thrown away.
+  claim every web.Client.send returned sent { result is :passed or not is_pass(sent, check.id) }
+
+  // If the attempts run out, it doesn't matter which of them timed out.
+  claim if result is :timed_out | :unavailable {
+    (result is :timed_out) == any web.Client.send returned sent { is_timeout(sent) }
+  }
+
+  // It's asked within the limits, by calls that the client may not repeat.
+  claim 1 <= web.Client.send.calls.size <= @max_attempts
+  claim before web.Client.send(_, _, call) { call.effect is :once and call.timeout == @timeout }
+  claim never uses network except [web.Client.send]
+
   question = protocol.question(stow_plan, check)
   var has_timed_out = false, delay = first_delay
   for attempt in 1..=@max_attempts {
+    invariant web.Client.send.calls.size == attempt - 1
+    invariant every web.Client.send returned sent { not is_pass(sent, check.id) }
+    invariant has_timed_out == any web.Client.send returned sent { is_timeout(sent) }
+
     sent = @send(check.kind, question, is_retry: attempt > 1)
     match classify(sent, check.id) {
       :settled(ending) => return ending
@@ -88,6 +110,8 @@ fn Services.send(self, kind: Kind, question: Str, is_retry: Bool) -> web.SendRes
 
 fn classify(sent: web.SendResult, id: Str) -> Attempt {
   claim (result is :settled(:passed)) == is_pass(sent, id)
+  claim (result is :timed_out) == is_timeout(sent)
+  claim result is not :settled(:timed_out | :unavailable)
 
   match sent {
     :response(response) => classify_response(response, id)
