@@ -139,6 +139,25 @@ pub fn Schedule.outcomes_of(self, list: Checklist) -> List<Outcome> {
   @outcomes
 }
 
+// Whether each check that has finished in both ended the same way.
+pub spec fn has_same_answers(one: Schedule, other: Schedule) -> Bool {
+  every index in 0..one.list.checks.size {
+    if one.has_finished(index) and other.has_finished(index) {
+      one.outcomes.get(index) == other.outcomes.get(index)
+    }
+  }
+}
+
+// Given the same answers, which checks get a turn doesn't depend on the order in which they came.
+pub proof fn order_is_ignored(one: Schedule, other: Schedule) {
+  require one.list == other.list, one.is_complete(), other.is_complete()
+  require has_same_answers(one, other)
+
+  claim one.outcomes == other.outcomes
+
+  agree_up_to(one, other, one.list.checks.size)
+}
+
 // Puts each of these checks, which are in no queue, in the one where it belongs.
 fn Queues.advance_all(edit self, list: Checklist, outcomes: [Outcome], loose: [Size]) {
   proved require @is_accurate(list, outcomes, loose)

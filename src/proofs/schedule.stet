@@ -71,3 +71,20 @@ spec fn is_distinct(indexes: [Size]) -> Bool {
     every earlier in 0..later { indexes[earlier] != indexes[later] }
   }
 }
+
+// The induction for `order_is_ignored`: whether a check gets a turn depends only on earlier ones.
+proof fn agree_up_to(one: Schedule, other: Schedule, count: Int) {
+  require one.list == other.list,
+    one.is_complete(),
+    other.is_complete(),
+    0 <= count <= one.list.checks.size
+  require has_same_answers(one, other)
+
+  claim every index in 0..count { one.outcomes[index] == other.outcomes[index] }
+
+  if count > 0 {
+    agree_up_to(one, other, count - 1)
+    prove is_ready(one.list, one.outcomes, count - 1)
+      == is_ready(other.list, other.outcomes, count - 1)
+  }
+}
