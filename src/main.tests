@@ -261,10 +261,15 @@ fn model_is_behind(script: [Scripted], check: Scripted, id: Str) -> Bool {
   )
 }
 
-fn model_status(script: [Scripted], check: Scripted) -> Text {
-  if script.any(other => check.needs.has(other.id) and model_status(script, other) != "passed") {
+// `late` has the ids of the checks whose answers would only come after a signal.
+fn model_status(script: [Scripted], check: Scripted, late: [Text] = []) -> Text {
+  if script.any(
+    other => check.needs.has(other.id) and model_status(script, other, late) != "passed"
+  ) {
     return "skipped"
   }
+
+  if late.has(check.id) { return "interrupted" }
 
   match check.conduct {
     :passes => "passed"
@@ -275,13 +280,13 @@ fn model_status(script: [Scripted], check: Scripted) -> Text {
 }
 
 // The report's lines for the checks and their root causes.
-fn model_lines(script: [Scripted]) -> List<Text> {
+fn model_lines(script: [Scripted], late: [Text] = []) -> List<Text> {
   var lines = List<Text>()
   for check in script {
     kind = check.kind.name.replace("_", " ")
-    lines.push("{model_status(script, check).pad_end(13)}{check.id} ({kind}, bay 2)")
+    lines.push("{model_status(script, check, late).pad_end(13)}{check.id} ({kind}, bay 2)")
     for other in script {
-      status = model_status(script, other)
+      status = model_status(script, other, late)
       if status != "passed" and status != "skipped" and model_is_behind(script, check, other.id) {
         lines.push("root cause: {other.id} ({status})")
       }
@@ -291,15 +296,18 @@ fn model_lines(script: [Scripted]) -> List<Text> {
   lines
 }
 
+fn lines_about_checks(stdout: Str) -> List<Text> {
+  lines = stdout.lines().filter(line => line.contains("bay 2") or line.contains("root cause"))
+  lines.map(line => Text(line.trim()))
+}
+
 test "the report matches a simple model, whatever the delays and the number of workers" (
   drawn: FewDrawn,
 ) {
   script = script_of(drawn)
   with_checks(script, () => {
     finished = run_command("plan checks --attempts 1 --parallel {1 + Sim.below(4)}")
-    lines =
-      finished.stdout.lines().filter(line => line.contains("bay 2") or line.contains("root cause"))
-    expect lines.map(line => Text(line.trim())) == model_lines(script)
+    expect lines_about_checks(finished.stdout) == model_lines(script)
 
     due = script.filter(check => model_status(script, check) != "skipped")
     expect Peers.asked.sorted() == due.map(check => check.id)
@@ -360,6 +368,35 @@ test "a signal stops the calls at once, and the report keeps the answers so far"
       Result: failed (1 passed, 1 failed, 3 interrupted, 1 skipped)
 
       """
+  })
+}
+
+// When a check would end, with a free worker for each and a timeout of 3 s.
+fn model_end_ms(script: [Scripted], check: Scripted) -> Int {
+  needs = script.filter(other => check.needs.has(other.id))
+  start_ms = needs.map(need => model_end_ms(script, need)).max() else 0
+  start_ms + if check.conduct is :hangs { 3_000 } else { check.delay_ms }
+}
+
+test "whenever a signal comes, the report has just the answers that came before it" (
+  drawn: FewDrawn,
+) {
+  // Answers come on whole seconds, and the signal between two. The last check keeps the run going.
+  var script =
+    script_of(drawn).map(check => Scripted { ..check, delay_ms: check.delay_ms % 3 * 1_000 })
+  script.push(Scripted { id: "slow", conduct: :hangs })
+  signal_ms = 500 + 1_000 * Sim.below(3)
+  late = script.filter(check => model_end_ms(script, check) > signal_ms).map(check => check.id)
+  with_checks(script, () => {
+    process = start_command("plan checks --parallel 9 --attempts 1 --timeout 3s")
+    wait(1ms * signal_ms)
+    process.signal(:term)
+    expect process.wait_for_exit(100ms) == 143
+    expect lines_about_checks(process.stdout()) == model_lines(script, late)
+
+    wait(1m)
+    sent = script.filter(check => model_status(script, check, late) != "skipped")
+    expect Peers.asked.sorted() == sent.map(check => check.id)
   })
 }
 
