@@ -32,6 +32,17 @@ test "a cycle is refused, and only the checks on it are named" {
   ]) fails ChecklistError.cycle(["b", "c"])
 }
 
+test "a refusal says what to mend" {
+  (problem, message) = each(
+    (ChecklistError.no_checks, "there are no checks"),
+    (:repeated_id("a"), "check a is listed twice"),
+    (:unknown_bay("a", 6), "check a is for bay 6, which isn't in the plan"),
+    (:unknown_prerequisite("a", "b"), "check a needs b, which isn't listed"),
+    (:cycle(["a", "b"]), "prerequisites form a cycle: a needs b needs a"),
+  )
+  expect "{problem}" == message
+}
+
 test "an unknown kind or field is refused" {
   source = each(
     `{"checks": [{"id": "a", "kind": "stability", "bay": 2}]}`,

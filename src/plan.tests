@@ -44,3 +44,9 @@ test "two containers can have the same row and tier only in different bays" {
   together = plan_json([Bay { number: 2, containers: [a, b] }])
   expect parse(together) fails PlanError.shared_slot("A", "B")
 }
+
+test "a refusal says what to mend" {
+  expect "{PlanError.repeated_bay(2)}" == "bay 2 is listed twice"
+  expect "{PlanError.repeated_container("A")}" == "container A is listed twice"
+  expect "{PlanError.shared_slot("A", "B")}" == "containers A and B are in the same slot"
+}

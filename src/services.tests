@@ -88,6 +88,7 @@ test "a failed check or a lasting error isn't tried again" {
     web.reply(each(202, 302, 400, 404, 501), `{"check": "a", "verdict": "passed"}`),
     web.reply(200, "<html>"),
     :not_sent(:tls_mismatch),
+    :invalid("a bad header"),
     :response(web.Response {
       status: 200,
       body: copy `{"check": "a", "verdict": "passed"}`.bytes,
