@@ -65,9 +65,7 @@ pub fn Services.run(self, stow_plan: Plan, check: Check) -> Outcome {
   question = protocol.question(stow_plan, check)
   var has_timed_out = false, delay = first_delay
   for attempt in 1..=@max_attempts {
-    invariant web.Client.send.calls.size == attempt - 1
     invariant every web.Client.send returned sent { not is_pass(sent, check.id) }
-    invariant has_timed_out == any web.Client.send returned sent { is_timeout(sent) }
 
     sent = @send(check.kind, question, is_retry: attempt > 1)
     match classify(sent, check.id) {

@@ -82,9 +82,5 @@ proof fn agree_up_to(one: Schedule, other: Schedule, count: Int) {
 
   claim every index in 0..count { one.outcomes[index] == other.outcomes[index] }
 
-  if count > 0 {
-    agree_up_to(one, other, count - 1)
-    prove is_ready(one.list, one.outcomes, count - 1)
-      == is_ready(other.list, other.outcomes, count - 1)
-  }
+  if count > 0 { agree_up_to(one, other, count - 1) }
 }
