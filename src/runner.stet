@@ -20,6 +20,13 @@ pub fn run_checks(
   workers: Parallelism,
 ) -> List<Outcome> {
   claim is_possible(list, result)
+
+  // It returns what the schedule recorded, and only the workers call a service or change that.
+  claim Schedule.outcomes_of returned result
+  claim before run_next(_, worker_plan, worker_list, _) {
+    worker_plan == stow_plan and worker_list == list
+  }
+
   claim never uses network except [run_next]
   claim never uses Board.start_next except [run_next]
   claim never uses Board.finish except [run_next]
