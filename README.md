@@ -63,24 +63,44 @@ safe to repeat. The answer has status 200, and is one of:
 A timeout, a refused or broken connection, and the statuses 408, 429, 500, 502, 503 and 504 are
 logged on standard error and tried again. The wait starts at 0.5 s and doubles up to 8 s, less a
 random part of up to half. A `Retry-After` of up to a minute is obeyed, and a longer one ends the
-check's attempts.
+check's attempts. Every call counts toward `--attempts`, even one that's dropped on a reused
+connection. So a service that closes its connection after an answer should send `Connection: close`.
 
 ## What's proved and what's tested
 
 Proved, for every input:
-- The schedule hands out a check only when all of its prerequisites are recorded as passed.
-- Asking about a check gives a pass only if a whole 200 response came which, as it was decoded,
-  names that check, says that it passed and lists no violations.
-- The root causes found for a check are exactly those behind it, at any distance, that didn't pass
-  although their own prerequisites did. Each is listed once, in the checks' order, and a check with
-  a prerequisite that didn't pass has at least one.
-- Recording one outcome changes no other, so the order of recording leaves no trace in them.
-- The overall result is a pass exactly when every check passed, and a failure exactly when one failed.
+- **The checks.** If the checks file is accepted, the list that's run has each of its checks once,
+  with just the kind, bay and prerequisites that were written, and no others. The proof starts from
+  the decoded JSON. That a sound file is accepted, and the order of the list, are only tested.
+- **The schedule** hands out a check only when all of its prerequisites are recorded as passed, and
+  never twice. It hands one out whenever one is due, and is over exactly when every check whose
+  prerequisites passed has had its turn. Two schedules that are over, and got the same answers, have
+  the same outcomes, in whatever order those came.
+- **A worker** asks once about the check that it was handed, and records what came of it under that
+  check. Nothing else uses the network. That the workers wake up and keep going until the schedule
+  is over, and how many run at once, are only tested.
+- **Asking about a check** gives a pass exactly when a whole 200 response came which, as it was
+  decoded, names that check, says that it passed and lists no violations. It gives the HTTP client
+  at most `--attempts` calls, each with the time limit and marked as not to be resent. If they run
+  out, the check has timed out exactly when one of them did. That the client resends nothing, what's
+  sent where, decoding, how other answers are sorted into `failed`, `no answer` and retries, and the
+  waits are only tested.
+- **The root causes** of a check are exactly those behind it, at any distance, that didn't pass
+  although their own prerequisites did. Each is listed once, in the checks' order.
+- **The report** depends only on the vessel's name, the checks and their outcomes. Its text gives
+  each check the status of its outcome, or `skipped` exactly when a prerequisite didn't pass. A
+  skipped check lists its root causes with their statuses, and has at least one. The lines of
+  detail, the names of the kinds and the counts in the last line are only tested.
+- **The result** is a pass exactly when every check passed, and a failure exactly when one failed.
+  A run that writes its report and gets no signal exits with 0 or 1 in just those cases. The other
+  exit codes are only tested.
 
-Checked on every run: the checks are put in an order in which each follows its prerequisites.
+The proofs are about calls that return, and take the claims of Stet's libraries as given.
 
-Only tested: reading the files and decoding answers; that the workers send what the schedule hands
-out and record it under the right check; that every ready check gets one turn; timeouts, retries and
-signals; the exit codes; and the report's text, including that it's the same whatever the timing.
-The tests compare the whole command with a simple model, and run it under simulated faults. A script
-also runs the built program on 24,000 containers and 20,000 checks.
+Checked on every run: each check follows its prerequisites in the list, an outcome is recorded only
+for a check that's running, and the report is for the list that was scheduled.
+
+Also only tested: reading the plan, the options and their defaults, the 16 MiB limit on an answer,
+and all that follows a signal. The tests compare the whole command with a simple model, with and
+without a signal, and run it under simulated faults. A script runs the built program over real
+sockets, which alone shows reused connections, and on 24,000 containers and 20,000 checks.
