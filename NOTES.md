@@ -6,6 +6,9 @@
   interrupted. Those are named as root causes too, so that no skip is left unexplained.
 - **Does "whichever came first" cover the attempts of one check?** It's taken to. A check that runs
   out of attempts has timed out if any of them did, whether that was the first or the last.
+- **Does a call that's dropped on a reused connection count as an attempt?** It's taken to, since it
+  can't be told from a service that broke down on that check. So with `--attempts 1`, a service that
+  closes an idle connection just as it's reused leaves that check with no answer.
 
 ## Rules that must always hold
 1. A check is never sent to a service until all of its prerequisites have passed.
