@@ -109,10 +109,26 @@ def test_dropped_call(environment):
 
 
 def test_stale_connections(environment):
-    """A service that drops every call on a reused connection costs each check at most one attempt."""
+    """A service that takes only one call on each connection costs no check an attempt."""
     checks = save("checks", {"checks": [check(f"no-reuse-{n}") for n in range(64)]})
-    process = start(environment, EXAMPLE / "plan.json", checks, "--attempts", "2")
-    expect_result(process, 0, "passed (64 passed)")
+    for workers in ["1", "8", "64"]:
+        process = start(environment, EXAMPLE / "plan.json", checks, "--attempts", "1", "--parallel", workers)
+        expect_result(process, 0, "passed (64 passed)")
+
+
+def test_service_with_one_thread():
+    """An idle connection doesn't keep the other checks from a service that serves one at a time."""
+    turn = threading.Lock()
+
+    class OneAtATime(services.Handler):
+        def handle(self):
+            with turn:
+                super().handle()
+
+    checks = save("checks", {"checks": [check(f"c{n}") for n in range(20)]})
+    with services.serving(OneAtATime) as environment:
+        process = start(environment, EXAMPLE / "plan.json", checks, "--attempts", "1")
+        expect_result(process, 0, "passed (20 passed)")
 
 
 def test_largest_answer(environment):
@@ -174,3 +190,5 @@ with services.serving(Unreliable) as served:
         test_largest_ship,
     ]:
         test(served)
+
+test_service_with_one_thread()
