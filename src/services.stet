@@ -62,6 +62,9 @@ pub fn Services.run(self, stow_plan: Plan, check: Check) -> Outcome {
   claim before web.Client.send(_, _, call) { call.effect is :once and call.timeout == @timeout }
   claim never uses network except [web.Client.send]
 
+  // No call shares a connection, through which another check's timing could reach this one.
+  claim before web.Client.send(service, _, _) { service.network?.reuse is some(:never) }
+
   question = protocol.question(stow_plan, check)
   var has_timed_out = false, delay = first_delay
   for attempt in 1..=@max_attempts {
