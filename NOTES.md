@@ -6,9 +6,6 @@
   interrupted. Those are named as root causes too, so that no skip is left unexplained.
 - **Does "whichever came first" cover the attempts of one check?** It's taken to. A check that runs
   out of attempts has timed out if any of them did, whether that was the first or the last.
-- **Does a call that's dropped on a reused connection count as an attempt?** It's taken to, since it
-  can't be told from a service that broke down on that check. So with `--attempts 1`, a service that
-  closes an idle connection just as it's reused leaves that check with no answer.
 
 ## Rules that must always hold
 1. A check is never sent to a service until all of its prerequisites have passed.
@@ -32,8 +29,6 @@
 - Both services' addresses have to be set, even if the checks need only one.
 - A status that isn't 200 or temporary is `no answer`, with no retry. So is an answer that can't be
   read, is over 16 MiB, names another check, or passes while listing violations.
-- A call that's dropped is logged and uses up an attempt, even if the service had just closed a
-  reused connection. A retry always opens a new connection, so that can cost only the first attempt.
 - A check keeps its place among the `--parallel` ones while it waits to be tried again.
 - After a signal, a check is `interrupted` if it was ready, in flight or waiting to be tried again.
   Those behind it are `skipped`.

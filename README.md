@@ -63,8 +63,7 @@ safe to repeat. The answer has status 200, and is one of:
 A timeout, a refused or broken connection, and the statuses 408, 429, 500, 502, 503 and 504 are
 logged on standard error and tried again. The wait starts at 0.5 s and doubles up to 8 s, less a
 random part of up to half. A `Retry-After` of up to a minute is obeyed, and a longer one ends the
-check's attempts. Every call counts toward `--attempts`, even one that's dropped on a reused
-connection. So a service that closes its connection after an answer should send `Connection: close`.
+check's attempts. Every call counts toward `--attempts`, and has a connection of its own.
 
 ## What's proved and what's tested
 
@@ -103,4 +102,4 @@ for a check that's running, and the report is for the list that was scheduled.
 Also only tested: reading the plan, the options and their defaults, the 16 MiB limit on an answer,
 and all that follows a signal. The tests compare the whole command with a simple model, with and
 without a signal, and run it under simulated faults. A script runs the built program over real
-sockets, which alone shows reused connections, and on 24,000 containers and 20,000 checks.
+sockets, and on 24,000 containers and 20,000 checks.

@@ -46,15 +46,15 @@ table exit_code(verdict: report.Verdict) -> u8 {
   :inconclusive => 3
 }
 
-fn client_at(name: Literal, url: Url?) -> web.Client {
+fn site_at(name: Literal, url: Url?) -> web.Site {
   address = url else fail error.bad_request("{name} isn't set")
-  web.Client { site: web.site(address) }
+  web.site(address)
 }
 
 fn configured_services(options: Options) -> Services {
   Services {
-    weight_lashing: client_at("WEIGHT_LASHING_URL", settings.url("WEIGHT_LASHING_URL")),
-    dangerous_goods: client_at("DANGEROUS_GOODS_URL", settings.url("DANGEROUS_GOODS_URL")),
+    weight_lashing: site_at("WEIGHT_LASHING_URL", settings.url("WEIGHT_LASHING_URL")),
+    dangerous_goods: site_at("DANGEROUS_GOODS_URL", settings.url("DANGEROUS_GOODS_URL")),
     timeout: options.timeout,
     max_attempts: options.attempts,
   }

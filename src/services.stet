@@ -17,8 +17,8 @@ const max_retry_after = 60s
 pub type Attempts = Int where it >= 1, "must be at least 1"
 
 pub data Services {
-  weight_lashing: web.Client,
-  dangerous_goods: web.Client,
+  weight_lashing: web.Site,
+  dangerous_goods: web.Site,
   timeout: Duration,  // for each attempt
   max_attempts: Attempts,
 }
@@ -70,7 +70,7 @@ pub fn Services.run(self, stow_plan: Plan, check: Check) -> Outcome {
   for attempt in 1..=@max_attempts {
     invariant every web.Client.send returned sent { not is_pass(sent, check.id) }
 
-    sent = @send(check.kind, question, is_retry: attempt > 1)
+    sent = @send(check.kind, question)
     match classify(sent, check.id) {
       :settled(ending) => return ending
       :timed_out => has_timed_out = true
@@ -89,23 +89,25 @@ pub fn Services.run(self, stow_plan: Plan, check: Check) -> Outcome {
   if has_timed_out { :timed_out } else { :unavailable }
 }
 
-fn Services.send(self, kind: Kind, question: Str, is_retry: Bool) -> web.SendResult {
+fn Services.send(self, kind: Kind, question: Str) -> web.SendResult {
   call = web.Request {
     method: "POST",
-    // A retry gets a new connection, so that stale ones can't use up a check's attempts.
-    headers: if is_retry { [("connection", "close")] } else { [] },
     body: :json(question),
-    // The call only reads, but the client would then resend one that was dropped on a reused
-    // connection. That would be an attempt that `run` neither counts nor logs.
-    effect: :once,
+    effect: :once,  // Only `run` may repeat the call, since it counts and logs the attempts.
     timeout: @timeout,
     truncate_body: true,  // This keeps an error's status and Retry-After if its body breaks off.
   }
 
+  site = match kind {
+    :stack_weight | :lashing => @weight_lashing
+    :segregation => @dangerous_goods
+  }
+
+  service = web.Client { site, network: web.Network { reuse: :never } }
   match kind {
-    :stack_weight => @weight_lashing.send("/checks/stack-weight", call)
-    :lashing => @weight_lashing.send("/checks/lashing", call)
-    :segregation => @dangerous_goods.send("/checks/segregation", call)
+    :stack_weight => service.send("/checks/stack-weight", call)
+    :lashing => service.send("/checks/lashing", call)
+    :segregation => service.send("/checks/segregation", call)
   }
 }
 

@@ -16,8 +16,8 @@ fn trial(
 ) -> Trial {
   sim.set_max_delay(0ms)
   both = Services {
-    weight_lashing: web.Client { site: web.site("https://weight.example") },
-    dangerous_goods: web.Client { site: web.site("https://goods.example") },
+    weight_lashing: web.site("https://weight.example"),
+    dangerous_goods: web.site("https://goods.example"),
     timeout: 1s,
     max_attempts,
   }

@@ -95,7 +95,7 @@ def test_broken_responses(environment):
 
 
 def test_dropped_call(environment):
-    """A dropped call is one logged attempt. With one worker its connection is reused, and with two it's new."""
+    """A dropped call is one logged attempt, whether it follows another check's call or runs beside it."""
     for attempts, exit_code, result in [(1, 3, "inconclusive (1 passed, 1 no answer)"), (2, 0, "passed (2 passed)")]:
         for workers in [1, 2]:
             name = f"dropped-{attempts}-{workers}"
