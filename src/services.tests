@@ -6,6 +6,11 @@ fn busy(seconds: Str) -> web.SendResult {
   :response(web.Response { status: 429, headers: web.Headers.of([("retry-after", seconds)]) })
 }
 
+// A 200 response with no stated length, whose body ended when its connection closed.
+fn unsized(body: [u8]) -> web.SendResult {
+  :response(web.Response { status: 200, body, maybe_truncated: true })
+}
+
 data Trial { ending: Outcome, urls: List<Text>, elapsed: Duration }
 
 // Runs one check against a service that gives these replies.
@@ -49,7 +54,7 @@ test "a temporary error is tried again, after a growing wait" {
     :lost(:no_response),
     :not_sent(:peer_closed),
     :truncated(200, :ended_early),
-    :response(web.Response { status: 200, body: copy `{"che`.bytes, maybe_truncated: true }),
+    unsized(`{"che`),
   )
   run = trial([problem, problem, pass()])
   expect run.ending == :passed and run.urls.size == 3
@@ -87,6 +92,7 @@ test "a failed check or a lasting error isn't tried again" {
   problem = each(
     web.reply(each(202, 302, 400, 404, 501), `{"check": "a", "verdict": "passed"}`),
     web.reply(200, "<html>"),
+    unsized("<html>Please sign in</html>"),
     :not_sent(:tls_mismatch),
     :invalid("a bad header"),
     :response(web.Response {
