@@ -105,6 +105,35 @@ test "a failed check or a lasting error isn't tried again" {
   expect run.ending is :error(_) and run.urls.size == 1
 }
 
+// An answer, for this check or another, in each of the ways that a service might lay it out.
+fn each_answer(violations: List<Text>) -> Text {
+  answer = json.object()
+    .put("check", each("a", "b"))
+    .put("took_ms", -1.5)
+    .put("is_cached", true)
+    .put("verdict", "failed")
+    .put("violations", violations)
+    .finish()
+  each("", " \n", "\u{feff}") + each(answer, json.pretty(answer))
+}
+
+test "a body that wasn't cut off means the same with or without a stated length" (text: Text) {
+  // No more bytes could turn any of these into an answer, if it isn't one already.
+  body = each(each("<", "OK", "[", `"`, `{'`, `{"check": a`), each_answer([])) + text
+  expect trial([unsized(body), pass()]) == trial([web.reply(200, body), pass()])
+}
+
+type ShortText = Text where it.size <= 20
+
+test "an answer with no stated length is tried again, wherever it's cut off" (
+  violation: ShortText,
+) {
+  body = each_answer([violation]).into_bytes()
+  for size in 0..body.size {
+    expect classify(unsized(body[..size]), "a") is :temporary_error
+  }
+}
+
 test "a check that runs out of attempts has timed out if any of them did" {
   var replies: List<web.SendResult> = [web.reply(503), :lost(:no_response), web.reply(500), pass()]
   expect trial(replies).ending == :unavailable
