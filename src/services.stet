@@ -14,6 +14,8 @@ const max_delay = 8s
 // A service that asks for a longer wait than this counts as unavailable.
 const max_retry_after = 60s
 
+const byte_order_mark = "\u{feff}"
+
 pub type Attempts = Int where it >= 1, "must be at least 1"
 
 pub data Services {
@@ -143,9 +145,14 @@ fn classify_response(response: web.Response, id: Str) -> Attempt {
   }
 }
 
-// If a body has no stated length, a broken connection only shows in JSON that doesn't end.
+// If a body has no stated length, a broken connection only shows in a JSON object that doesn't end.
 fn was_cut_off(response: web.Response) -> Bool {
-  response.maybe_truncated and json.try_decode<json.RawJson>(response.lossy_text()) is none
+  if not response.maybe_truncated { return false }
+
+  text = response.body.trim_partial_char().utf8_lossy()
+  start = text.trim_prefix(byte_order_mark).trim_start()
+  if not start.starts_with("\{") { return start.is_empty() }
+  json.complete_partial(start) is some(closed) and not start.starts_with(closed)
 }
 
 fn retry_after(sent: web.SendResult) -> Duration? {

@@ -119,7 +119,7 @@ fn each_answer(violations: List<Text>) -> Text {
 
 test "a body that wasn't cut off means the same with or without a stated length" (text: Text) {
   // No more bytes could turn any of these into an answer, if it isn't one already.
-  body = each(each("<", "OK", "[", `"`, `{'`, `{"check": a`), each_answer([])) + text
+  body = each(each("<", "OK", "[", `"`, `{'check': 'a'}`, `{"check": a}`), each_answer([])) + text
   expect trial([unsized(body), pass()]) == trial([web.reply(200, body), pass()])
 }
 
