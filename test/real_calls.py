@@ -6,6 +6,7 @@ import json
 import os
 import pathlib
 import signal
+import ssl
 import subprocess
 import sys
 import threading
@@ -57,6 +58,26 @@ class Unreliable(services.Handler):
         self.close_connection = True
         with contextlib.suppress(ConnectionError):  # The program may stop reading at its limit.
             self.wfile.write(f"HTTP/1.1 200 OK\r\nconnection: close\r\n{length}\r\n".encode() + body)
+
+
+@contextlib.contextmanager
+def serving_https(handler):
+    """Like services.serving. As is usual in Python, it closes without TLS's close_notify."""
+    make_certificate = """openssl req -x509 -newkey ec -pkeyopt ec_paramgen_curve:P-256 -nodes -subj /CN=test
+        -addext subjectAltName=IP:127.0.0.1 -addext basicConstraints=CA:FALSE -keyout key.pem -out cert.pem"""
+    subprocess.run(make_certificate.split(), check=True, capture_output=True)
+    context = ssl.SSLContext(ssl.PROTOCOL_TLS_SERVER)
+    context.load_cert_chain("cert.pem", "key.pem")
+
+    class Secure(handler):
+        def __init__(self, connection, *rest):
+            with context.wrap_socket(connection, server_side=True, do_handshake_on_connect=False) as secure:
+                super().__init__(secure, *rest)
+
+    with services.serving(Secure) as environment:
+        url = environment["WEIGHT_LASHING_URL"].replace("http:", "https:")
+        trusted = os.path.abspath("cert.pem")
+        yield {**environment, "WEIGHT_LASHING_URL": url, "DANGEROUS_GOODS_URL": url, "SSL_CERT_FILE": trusted}
 
 
 def check(name, needs=(), kind="lashing", bay=2):
@@ -131,6 +152,13 @@ def test_service_with_one_thread():
         expect_result(process, 0, "passed (20 passed)")
 
 
+def test_framings():
+    """An answer with no stated length is read over https too."""
+    checks = save("checks", {"checks": [check("padded-unsized-99")]})
+    with serving_https(Unreliable) as environment:
+        expect_result(start(environment, EXAMPLE / "plan.json", checks), 0, "passed (1 passed)")
+
+
 def test_largest_answer(environment):
     """An answer of 16 MiB is read. One more byte makes it no answer, and it isn't asked for again."""
     limit = 16 << 20
@@ -192,3 +220,4 @@ with services.serving(Unreliable) as served:
         test(served)
 
 test_service_with_one_thread()
+test_framings()
