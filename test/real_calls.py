@@ -153,10 +153,35 @@ def test_service_with_one_thread():
 
 
 def test_framings():
-    """An answer with no stated length is read over https too."""
-    checks = save("checks", {"checks": [check("padded-unsized-99")]})
-    with serving_https(Unreliable) as environment:
-        expect_result(start(environment, EXAMPLE / "plan.json", checks), 0, "passed (1 passed)")
+    """An answer means the same over http and https, however its end is marked."""
+    class Framing(services.Handler):
+        def answer(self, question):
+            name = question["check"]
+            calls[name] += 1
+            framing, content = name.split("-")
+            answer = json.dumps({"check": name, "verdict": "failed" if content == "failure" else "passed"})
+            whole = "<html>" if content == "nonsense" else answer
+            body = whole[:-1] if content == "cut" else whole
+            rest = {
+                "sized": f"content-length: {len(whole)}\r\n\r\n{body}",
+                "chunked": f"transfer-encoding: chunked\r\n\r\n{len(whole):x}\r\n{body}"
+                + ("" if content == "cut" else "\r\n0\r\n\r\n"),
+                "unsized": f"\r\n{body}",
+            }
+            self.wfile.write(f"HTTP/1.1 200 OK\r\n{rest[framing]}".encode())
+            self.close_connection = True
+
+    endings = {"pass": ("passed", 1), "failure": ("failed", 1), "nonsense": ("no answer", 1), "cut": ("no answer", 2)}
+    names = [f"{framing}-{content}" for framing in ["sized", "chunked", "unsized"] for content in endings]
+    checks = save("checks", {"checks": [check(name) for name in names]})
+    for serving in [services.serving, serving_https]:
+        calls.clear()
+        with serving(Framing) as environment:
+            process = start(environment, EXAMPLE / "plan.json", checks, "--attempts", "2")
+            report = expect_result(process, 1, "failed (3 passed, 3 failed, 6 no answer)")
+        for name in names:
+            status, count = endings[name.split("-")[1]]
+            assert f"{status:13}{name} " in report and calls[name] == count, (name, calls[name], report)
 
 
 def test_largest_answer(environment):
