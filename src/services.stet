@@ -98,6 +98,7 @@ fn Services.send(self, kind: Kind, question: Str) -> web.SendResult {
     effect: :once,  // Only `run` may repeat the call, since it counts and logs the attempts.
     timeout: @timeout,
     truncate_body: true,  // This keeps an error's status and Retry-After if its body breaks off.
+    allow_close_delimited: true,  // An answer's JSON shows whether it's whole.
   }
 
   site = match kind {
