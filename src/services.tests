@@ -105,6 +105,12 @@ test "a failed check or a lasting error isn't tried again" {
   expect run.ending is :error(_) and run.urls.size == 1
 }
 
+test "a status other than 200 decides, even if the rest of its response is broken" {
+  moved = trial([:truncated(302, each(:ended_early, :timed_out)), pass()])
+  expect moved.ending == :error("the service responded with status 302")
+  expect trial([:too_large(503, :headers), pass()]).ending == :passed
+}
+
 // An answer, for this check or another, in each of the ways that a service might lay it out.
 fn each_answer(violations: List<Text>) -> Text {
   answer = json.object()
