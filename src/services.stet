@@ -119,6 +119,11 @@ fn classify(sent: web.SendResult, id: Str) -> Attempt {
   claim (result is :timed_out) == is_timeout(sent)
   claim result is not :settled(:timed_out | :unavailable)
 
+  // A status other than 200 means the same, whatever became of the rest of its response.
+  claim if sent is not :canceled(_) and sent.status() is some(status) and status != 200 {
+    if is_temporary(status) { result is :temporary_error } else { result is :settled(:error(_)) }
+  }
+
   match sent {
     :response(response) => classify_response(response, id)
     :canceled(_) => :settled(:unfinished)
@@ -141,10 +146,12 @@ fn classify_response(response: web.Response, id: Str) -> Attempt {
         :settled(answer)
       }
     }
-    408 | 429 | 500 | 502 | 503 | 504 => :temporary_error
+    status if is_temporary(status) => :temporary_error
     else => :settled(:error("the service responded with status {response.status}"))
   }
 }
+
+fn is_temporary(status: u16) -> Bool { status is 408 | 429 | 500 | 502 | 503 | 504 }
 
 // If a body has no stated length, a broken connection only shows in a JSON object that doesn't end.
 fn was_cut_off(response: web.Response) -> Bool {
