@@ -29,6 +29,10 @@
 - Both services' addresses have to be set, even if the checks need only one.
 - A status that isn't 200 or temporary is `no answer`, with no retry. So is an answer that can't be
   read, is over 16 MiB, names another check, or passes while listing violations.
+- A status other than 200 decides an attempt by itself. So a 503 whose body then stalls is a
+  temporary error, and not a timeout.
+- An answer with no stated length counts as a broken connection if it's empty, or is a JSON object
+  that doesn't end.
 - A check keeps its place among the `--parallel` ones while it waits to be tried again.
 - After a signal, a check is `interrupted` if it was ready, in flight or waiting to be tried again.
   Those behind it are `skipped`.

@@ -36,9 +36,9 @@ spec fn is_pass(sent: web.SendResult, id: Str) -> Bool {
     and protocol.says_passed(response.body, id)
 }
 
-// Whether the time ran out while connecting, waiting for the response or reading it.
+// Whether the time ran out while connecting, waiting for a status or reading a 200's body.
 spec fn is_timeout(sent: web.SendResult) -> Bool {
-  sent is :timed_out | :not_sent(:timed_out) | :truncated(_, :timed_out | :stalled | :out_of_time)
+  sent is :timed_out | :not_sent(:timed_out) | :truncated(200, :timed_out | :stalled | :out_of_time)
 }
 
 // Asks the check's service about it. The outcome is `:unfinished` only if the task is canceled.
@@ -125,8 +125,10 @@ fn classify(sent: web.SendResult, id: Str) -> Attempt {
   }
 
   match sent {
-    :response(response) => classify_response(response, id)
     :canceled(_) => :settled(:unfinished)
+    :response(response) if response.status != 200 => classify_status(response.status)
+    :truncated(status, _) | :too_large(status, _) if status != 200 => classify_status(status)
+    :response(response) => classify_answer(response, id)
     :timed_out | :not_sent(:timed_out) => :timed_out
     :truncated(_, :timed_out | :stalled | :out_of_time) => :timed_out
     :not_sent(reason) if reason.is_lasting() => :settled(:error(sent.describe()))
@@ -135,20 +137,18 @@ fn classify(sent: web.SendResult, id: Str) -> Attempt {
   }
 }
 
-fn classify_response(response: web.Response, id: Str) -> Attempt {
-  match response.status {
-    200 if response.truncated => :settled(:error("the answer is too large or incomplete"))
-    200 => {
-      answer = protocol.read_answer(response.body, id)
-      if answer is :error(_) and was_cut_off(response) {
-        :temporary_error
-      } else {
-        :settled(answer)
-      }
-    }
-    status if is_temporary(status) => :temporary_error
-    else => :settled(:error("the service responded with status {response.status}"))
+fn classify_answer(response: web.Response, id: Str) -> Attempt {
+  if response.truncated {
+    return :settled(:error("the answer is too large or incomplete"))
   }
+
+  answer = protocol.read_answer(response.body, id)
+  if answer is :error(_) and was_cut_off(response) { :temporary_error } else { :settled(answer) }
+}
+
+fn classify_status(status: u16) -> Attempt {
+  if is_temporary(status) { return :temporary_error }
+  :settled(:error("the service responded with status {status}"))
 }
 
 fn is_temporary(status: u16) -> Bool { status is 408 | 429 | 500 | 502 | 503 | 504 }
