@@ -10,6 +10,7 @@ import ssl
 import subprocess
 import sys
 import threading
+import time
 
 EXAMPLE = pathlib.Path(__file__).resolve().parent.parent / "example"
 sys.dont_write_bytecode = True
@@ -184,6 +185,19 @@ def test_framings():
             assert f"{status:13}{name} " in report and calls[name] == count, (name, calls[name], report)
 
 
+def test_slow_handshake():
+    """A --timeout above the default gives a busy https service longer to take the call."""
+    class Busy(services.Handler):
+        def handle(self):
+            time.sleep(11)
+            super().handle()
+
+    checks = save("checks", {"checks": [check("a")]})
+    with serving_https(Busy) as environment:
+        process = start(environment, EXAMPLE / "plan.json", checks, "--attempts", "1", "--timeout", "1m")
+        expect_result(process, 0, "passed (1 passed)")
+
+
 def test_largest_answer(environment):
     """An answer of 16 MiB is read. One more byte makes it no answer, and it isn't asked for again."""
     limit = 16 << 20
@@ -246,3 +260,4 @@ with services.serving(Unreliable) as served:
 
 test_service_with_one_thread()
 test_framings()
+test_slow_handshake()
