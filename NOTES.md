@@ -33,6 +33,7 @@
   temporary error, and not a timeout.
 - An answer with no stated length counts as a broken connection if it's empty, or is a JSON object
   that doesn't end.
+- A TLS handshake times out after 25 s, even if `--timeout` is longer.
 - A check keeps its place among the `--parallel` ones while it waits to be tried again.
 - After a signal, a check is `interrupted` if it was ready, in flight or waiting to be tried again.
   Those behind it are `skipped`.

@@ -106,7 +106,8 @@ fn Services.send(self, kind: Kind, question: Str) -> web.SendResult {
     :segregation => @dangerous_goods
   }
 
-  service = web.Client { site, network: web.Network { reuse: :never } }
+  // Without `connect_timeout`, a TLS handshake would get only 10 s.
+  service = web.Client { site, network: web.Network { reuse: :never, connect_timeout: @timeout } }
   match kind {
     :stack_weight => service.send("/checks/stack-weight", call)
     :lashing => service.send("/checks/lashing", call)
