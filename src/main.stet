@@ -73,6 +73,13 @@ fn run(options: Options) -> report.Verdict {
     plan.parse returned run_plan and checklist.parse returned run_list
   }
 
+  // They're run within the limits that the planner chose.
+  claim before runner.run_checks(run_services, _, _, workers) {
+    run_services.timeout == options.timeout
+      and run_services.max_attempts == options.attempts
+      and workers == options.parallel
+  }
+
   // What's printed is the report on their outcomes.
   claim before io.write_stdout(text) {
     any runner.run_checks(_, run_plan, run_list, _) returned ended {
@@ -80,9 +87,10 @@ fn run(options: Options) -> report.Verdict {
     }
   }
 
+  // A run that has written its report always gives that report's verdict.
+  claim succeeds == (io.write_stdout returned _)
   claim if succeeds {
-    io.write_stdout returned _
-      and any runner.run_checks returned ended { result == report.verdict(ended) }
+    any runner.run_checks returned ended { result == report.verdict(ended) }
   }
 
   stow_plan = plan.parse(io.read(options.plan_file.path())) catch e { fail unusable("plan", "{e}") }

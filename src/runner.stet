@@ -23,8 +23,8 @@ pub fn run_checks(
 
   // It returns what the schedule recorded, and only the workers call a service or change that.
   claim Schedule.outcomes_of returned result
-  claim before run_next(_, worker_plan, worker_list, _) {
-    worker_plan == stow_plan and worker_list == list
+  claim before run_next(worker_services, worker_plan, worker_list, _) {
+    worker_services == both and worker_plan == stow_plan and worker_list == list
   }
 
   claim never uses network except [run_next]
@@ -44,9 +44,10 @@ fn run_next(both: Services, stow_plan: Plan, list: Checklist, changed: tasks.Not
 
   // It asks about just the check that was handed out, and only once.
   claim Board.start_next.calls.size <= 1 and Services.run.calls.size <= 1
-  claim before Services.run(_, asked_plan, check) {
+  claim before Services.run(asked, asked_plan, check) {
     last Board.start_next returned some(index)
       and list.checks.get(index) == check
+      and asked == both
       and asked_plan == stow_plan
   }
 
