@@ -37,9 +37,15 @@ pub spec fn says_passed(body: [u8], id: Str) -> Bool {
     and answer.violations.size == 0
 }
 
+// Whether the body says that the check with this id failed.
+pub spec fn says_failed(body: [u8], id: Str) -> Bool {
+  decode_answer(body) is some(answer) and answer.check == id and answer.verdict is :failed
+}
+
 // Reads the body of a 200 response to the question about the check with this id.
 pub fn read_answer(body: [u8], id: Str) -> Outcome {
   claim (result is :passed) == says_passed(body, id)
+  claim (result is :failed(_)) == says_failed(body, id)
 
   answer = decode_answer(body) else return :error("the answer can't be read")
   if answer.check != id { return :error("the answer is for another check") }

@@ -36,6 +36,14 @@ spec fn is_pass(sent: web.SendResult, id: Str) -> Bool {
     and protocol.says_passed(response.body, id)
 }
 
+// Whether it's one which says that the check failed.
+spec fn is_failure(sent: web.SendResult, id: Str) -> Bool {
+  sent is :response(response)
+    and response.status == 200
+    and not response.truncated
+    and protocol.says_failed(response.body, id)
+}
+
 // Whether the time ran out while connecting, waiting for a status or reading a 200's body.
 spec fn is_timeout(sent: web.SendResult) -> Bool {
   sent is :timed_out | :not_sent(:timed_out) | :truncated(200, :timed_out | :stalled | :out_of_time)
@@ -54,6 +62,9 @@ pub fn Services.run(self, stow_plan: Plan, check: Check) -> Outcome {
   // Nor is a pass ever thrown away.
   claim every web.Client.send returned sent { result is :passed or not is_pass(sent, check.id) }
 
+  // A fault that a service found is never hidden, and none is made up.
+  claim (result is :failed(_)) == any web.Client.send returned sent { is_failure(sent, check.id) }
+
   // If the attempts run out, it doesn't matter which of them timed out.
   claim if result is :timed_out | :unavailable {
     (result is :timed_out) == any web.Client.send returned sent { is_timeout(sent) }
@@ -71,6 +82,7 @@ pub fn Services.run(self, stow_plan: Plan, check: Check) -> Outcome {
   var has_timed_out = false, delay = first_delay
   for attempt in 1..=@max_attempts {
     invariant every web.Client.send returned sent { not is_pass(sent, check.id) }
+    invariant every web.Client.send returned sent { not is_failure(sent, check.id) }
 
     sent = @send(check.kind, question)
     match classify(sent, check.id) {
@@ -117,6 +129,7 @@ fn Services.send(self, kind: Kind, question: Str) -> web.SendResult {
 
 fn classify(sent: web.SendResult, id: Str) -> Attempt {
   claim (result is :settled(:passed)) == is_pass(sent, id)
+  claim (result is :settled(:failed(_))) == is_failure(sent, id)
   claim (result is :timed_out) == is_timeout(sent)
   claim result is not :settled(:timed_out | :unavailable)
 
