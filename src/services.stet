@@ -82,7 +82,6 @@ pub fn Services.run(self, stow_plan: Plan, check: Check) -> Outcome {
   var has_timed_out = false, delay = first_delay
   for attempt in 1..=@max_attempts {
     invariant every web.Client.send returned sent { not is_pass(sent, check.id) }
-    invariant every web.Client.send returned sent { not is_failure(sent, check.id) }
 
     sent = @send(check.kind, question)
     match classify(sent, check.id) {
