@@ -6,6 +6,12 @@
   interrupted. Those are named as root causes too, so that no skip is left unexplained.
 - **Does "whichever came first" cover the attempts of one check?** It's taken to. A check that runs
   out of attempts has timed out if any of them did, whether that was the first or the last.
+- **Should a plan pass if some of its bays have no checks?** It does, with no warning, since only
+  the listed checks are run. The report could name those bays, or the checks could be refused.
+- **Should each service have its own share of `--parallel`?** They share one, and a check keeps its
+  place while it waits to be tried again. So a service that hangs delays the other one's checks.
+- **Should a verdict count if its violations can't be read?** It doesn't. `"violations": null`, as Go
+  writes an empty list, makes it `no answer`, and so does a failure whose violations aren't texts.
 
 ## Rules that must always hold
 1. A check is never sent to a service until all of its prerequisites have passed.
@@ -16,11 +22,12 @@
 5. Every check whose prerequisites pass gets its turn, whatever happens to the others.
 6. After an interrupt no new call is made, and the report keeps the answers that had come.
 7. A check is never sent more often than `--attempts` allows.
+8. No two calls share a connection.
 
 ## Other rules
 - The report follows the order of the checks file, except that a prerequisite moves ahead of the
   first check that needs it. A check's violations are sorted.
-- A check is for one bay. Only the listed checks are run, so a pass says nothing of other bays.
+- A check is for one bay.
 - A plan is refused if it repeats a bay or a container, puts two containers in one slot, or has a
   negative position or a weight that isn't a whole number above 0.
 - The checks are refused if there are none, an id is repeated, a bay or a prerequisite is unknown,
@@ -34,6 +41,8 @@
 - An answer with no stated length counts as a broken connection if it's empty, or is a JSON object
   that doesn't end.
 - A TLS handshake times out after 25 s, even if `--timeout` is longer.
-- A check keeps its place among the `--parallel` ones while it waits to be tried again.
+- `--parallel` isn't lowered to fit the limit on open files. 256 fits in the usual 1,024. With too
+  few, there's a warning, and checks get no answer.
 - After a signal, a check is `interrupted` if it was ready, in flight or waiting to be tried again.
   Those behind it are `skipped`.
+- A signal that comes while the report is waiting for a slow reader cuts the report short.

@@ -78,12 +78,13 @@ Proved, for every input:
 - **A worker** asks once about the check that it was handed, and records what came of it under that
   check. Nothing else uses the network. That the workers wake up and keep going until the schedule
   is over, and how many run at once, are only tested.
-- **Asking about a check** gives a pass exactly when a whole 200 response came which, as it was
-  decoded, names that check, says that it passed and lists no violations. It gives the HTTP client
-  at most `--attempts` calls, each with the time limit and marked as not to be resent. If they run
-  out, the check has timed out exactly when one of them did. That the client resends nothing, what's
-  sent where, decoding, how other answers are sorted into `failed`, `no answer` and retries, and the
-  waits are only tested.
+- **Asking about a check** gives a pass exactly when a 200 response came which, as it was decoded,
+  names that check, says that it passed and lists no violations. It gives a failure exactly when
+  such a response says that it failed. Decoding, and what's sent where, are only tested.
+- **The attempts.** The HTTP client is given at most `--attempts` calls for a check, each limited to
+  `--timeout`, and marked as not to be resent or to share a connection. If they run out, the check
+  has timed out exactly when one of them did. That the client obeys, which errors are tried again,
+  and the waits are only tested.
 - **The root causes** of a check are exactly those behind it, at any distance, that didn't pass
   although their own prerequisites did. Each is listed once, in the checks' order.
 - **The report** depends only on the vessel's name, the checks and their outcomes. Its text gives
@@ -101,5 +102,5 @@ for a check that's running, and the report is for the list that was scheduled.
 
 Also only tested: reading the plan, the options and their defaults, the 16 MiB limit on an answer,
 and all that follows a signal. The tests compare the whole command with a simple model, with and
-without a signal, and run it under simulated faults. A script runs the built program over real
-sockets, and on 24,000 containers and 20,000 checks.
+without a signal, and run it under simulated faults. A script, which needs python3 and openssl, runs
+the built program over real http and https, and on 24,000 containers and 20,000 checks.
