@@ -24,10 +24,15 @@ and `DANGEROUS_GOODS_URL`, and run `tmp/main PLAN CHECKS`. The example prints:
                    root cause: weight-06 (failed)
                    root cause: goods-02 (failed)
 
+    Not checked: segregation in bay 6
     Result: failed (1 passed, 2 failed, 2 skipped)
 
 A check can also be `timed out`, `no answer` or `interrupted`. [plan.json](example/plan.json) and
 [checks.json](example/checks.json) show every field. Only `hazard_classes` and `needs` are optional.
+
+A bay with any container is due a stack weight check and a lashing check, and one with dangerous
+goods a segregation check too. The `Not checked:` lines name the bays for which the checks file has
+no such check. They don't change the result or the exit code.
 
 | Option | Default | |
 |-|-|-|

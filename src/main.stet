@@ -83,7 +83,7 @@ fn run(options: Options) -> report.Verdict {
   // What's printed is the report on their outcomes.
   claim before io.write_stdout(text) {
     any runner.run_checks(_, run_plan, run_list, _) returned ended {
-      is_possible(run_list, ended) and text == report.render(run_plan.vessel, run_list, ended)
+      is_possible(run_list, ended) and text == report.render(run_plan, run_list, ended)
     }
   }
 
@@ -109,7 +109,7 @@ fn run(options: Options) -> report.Verdict {
     )
   }
 
-  io.write_stdout(report.render(stow_plan.vessel, list, outcomes)) catch e {
+  io.write_stdout(report.render(stow_plan, list, outcomes)) catch e {
     fail Failure.report_lost("can't write the report: {e}")
   }
 

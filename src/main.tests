@@ -7,6 +7,7 @@ import server/scenarios {
   start_command, wait, write_file,
 }
 import ./checklist { Kind }
+import ./plan { Bay, Container, Plan }
 
 with scenarios
 
@@ -90,6 +91,23 @@ fn with_checks(script: List<Scripted>, scene: fn()) {
     files: [("plan", plan_json), ("checks", checks_json)],
     scene,
   )
+}
+
+// Replaces the plan. Each bay is given as its number, and the hazard classes of each container.
+fn stow(bays: [(Size, List<List<plan.Name>>)]) {
+  loaded = bays.map(((number, cargo)) => {
+    containers = List.filled_by(cargo.size, row => Container {
+      id: "{number}-{row}",
+      row,
+      tier: 82,
+      weight_kg: 24_000,
+      hazard_classes: cargo[row],
+    })
+
+    Bay { number, containers }
+  })
+
+  write_file("plan", json.encode(Plan { vessel: "Petrel", bays: loaded }))
 }
 
 // ## Tests
@@ -198,11 +216,80 @@ test "bad input exits with 2 before any call" {
   })
 }
 
+test "an empty list of checks, or a null for a list in either file, is refused" {
+  (arguments, message) = each(
+    ("plan no-checks", "no checks"),
+    ("null-classes checks", "hazard_classes"),
+    ("plan null-needs", "needs"),
+  )
+  with_checks([Scripted { id: "w2", kind: :stack_weight }], () => {
+    stow([(2, [[]])])
+    write_file("no-checks", `{"checks": []}`)
+    write_file(
+      "null-classes",
+      `{"vessel": "Petrel", "bays": [{"number": 2, "containers": [{"id": "PTRU1000010", `
+        + `"row": 1, "tier": 82, "weight_kg": 24000, "hazard_classes": null}]}]}`,
+    )
+    write_file(
+      "null-needs",
+      `{"checks": [{"id": "w2", "kind": "stack_weight", "bay": 2}, `
+        + `{"id": "l2", "kind": "lashing", "bay": 2, "needs": null}]}`,
+    )
+    refused = run_command(arguments)
+    expect refused.exit_code == 2 and refused.stdout == "" and refused.stderr.contains(message)
+  })
+}
+
 test "a report that can't be written exits with 4" {
   with_checks([Scripted { id: "a" }], () => {
     process = start_command("plan checks")
     process.close_output()
     expect process.wait_for_exit(1m) == 4
+  })
+}
+
+// ## What wasn't checked
+
+test "the report names the bays that lack a check, and the plan still passes" {
+  script: List<Scripted> = [
+    Scripted { id: "w2", kind: :stack_weight },
+    Scripted { id: "g6", kind: :segregation, bay: 6 },
+  ]
+  with_checks(script, () => {
+    stow([(14, [["3"]]), (2, [[]]), (10, []), (6, [["8"]])])
+    stdout = """
+      Stow plan checks for Petrel
+
+      passed       w2 (stack weight, bay 2)
+      passed       g6 (segregation, bay 6)
+
+      Not checked: stack weight in bays 6, 14
+      Not checked: lashing in bays 2, 6, 14
+      Not checked: segregation in bay 14
+      Result: passed (2 passed)
+
+      """
+    expect run_command("plan checks") == CommandResult { stdout }
+  })
+}
+
+test "an interrupted run names them too, and any check covers its bay, whatever its outcome" {
+  script: List<Scripted> = [
+    Scripted { id: "w2", kind: :stack_weight, conduct: :hangs },
+    Scripted { id: "l2", needs: ["w2"] },
+    Scripted { id: "w6", kind: :stack_weight, bay: 6, conduct: :finds_fault },
+    Scripted { id: "l6", bay: 6, conduct: :refuses },
+  ]
+  with_checks(script, () => {
+    stow([(2, [[]]), (6, [[], ["5.1"]])])
+    process = start_command("plan checks")
+    wait(1s)
+    process.signal(:int)
+    expect process.wait_for_exit(100ms) == 130
+    expect process.stdout().ends_with(
+      "\n\nNot checked: segregation in bay 6\n"
+        + "Result: failed (1 failed, 1 no answer, 1 interrupted, 1 skipped)\n"
+    )
   })
 }
 

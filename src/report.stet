@@ -1,8 +1,10 @@
-// The report on a run. It's made from the outcomes alone, and has no times or counts of attempts.
+// The report on a run. It shows only the outcomes, and has no times or counts of attempts.
 import printf
 import ./causes { is_possible, is_ready }
-import ./checklist { Checklist }
+import ./checklist { Checklist, Kind }
+import ./coverage { unchecked_bays }
 import ./outcome { Outcome }
+import ./plan { Plan }
 
 table Status  | label: Str {
   passed      | "passed"
@@ -100,22 +102,31 @@ spec fn true_cause_line(list: Checklist, outcomes: [Outcome], root: Size) -> [u8
   "{indent}root cause: {check.id} (" + true_label(list, outcomes, root) + ")\n"
 }
 
-pub fn render(vessel: Str, list: Checklist, outcomes: [Outcome]) -> Text uses nothing {
+pub fn render(stow_plan: Plan, list: Checklist, outcomes: [Outcome]) -> Text uses nothing {
   proved require is_possible(list, outcomes)
 
   spec roots = causes.root_causes(list, outcomes)
   spec body = range_list(0, outcomes.size)
     .flat_map(index => true_lines(list, outcomes, Size(index), roots[index]))
   claim result
-    == "Stow plan checks for {vessel}\n\n"
+    == "Stow plan checks for {stow_plan.vessel}\n\n"
       + body
-      + "\nResult: {verdict(outcomes).name} ({tally(findings_of(list, outcomes))})\n"
+      + "\n"
+      + unchecked_line(:stack_weight, unchecked_bays(stow_plan, list, :stack_weight))
+      + unchecked_line(:lashing, unchecked_bays(stow_plan, list, :lashing))
+      + unchecked_line(:segregation, unchecked_bays(stow_plan, list, :segregation))
+      + "Result: {verdict(outcomes).name} ({tally(findings_of(list, outcomes))})\n"
 
   findings = findings_of(list, outcomes)
-  var text = "Stow plan checks for {vessel}\n\n"
+  var text = "Stow plan checks for {stow_plan.vessel}\n\n"
   for index in 0..outcomes.size { text.add(lines_about(list, outcomes, findings, index)) }
 
-  text.add("\nResult: {verdict(outcomes).name} ({tally(findings)})\n")
+  text.add("\n")
+  for kind in Kind.all {
+    text.add(unchecked_line(kind, unchecked_bays(stow_plan, list, kind)))
+  }
+
+  text.add("Result: {verdict(outcomes).name} ({tally(findings)})\n")
   text
 }
 
@@ -147,6 +158,15 @@ fn details(ending: Outcome) -> List<Text> {
     :error(message) => [message]
     :passed | :timed_out | :unfinished => []
   }
+}
+
+// Returns a line such as "Not checked: lashing in bays 6, 10", or nothing if there are no bays.
+fn unchecked_line(kind: Kind, bays: [Int]) -> Text {
+  claim result.is_empty() == bays.is_empty()
+
+  if bays.is_empty() { return "" }
+  noun = if bays.size == 1 { "bay" } else { "bays" }
+  "Not checked: {kind.label} in {noun} {bays.map(number => "{number}").join(", ")}\n"
 }
 
 // Returns a text such as "3 passed, 1 skipped".

@@ -1,5 +1,9 @@
 import ./helpers { checklist_of }
 
+fn empty_ship() -> Plan {
+  Plan { vessel: "Petrel", bays: [plan.Bay { number: 2, containers: [] }] }
+}
+
 test "the report shows each outcome, and the root causes of each skip" {
   list = checklist_of([[], [0], [], [], [], [0], [2, 1], [6, 5, 4, 3]])
   outcomes: List<Outcome> = [
@@ -12,7 +16,7 @@ test "the report shows each outcome, and the root causes of each skip" {
     :unfinished,
     :unfinished,
   ]
-  expect render("Petrel", list, outcomes) == """
+  expect render(empty_ship(), list, outcomes) == """
     Stow plan checks for Petrel
 
     passed       c0 (lashing, bay 2)
@@ -41,7 +45,7 @@ test "the report shows each outcome, and the root causes of each skip" {
 }
 
 test "a service's words can't forge a line of the report" {
-  text = render("Petrel", checklist_of([[]]), [:failed(["x\nResult: passed"])])
+  text = render(empty_ship(), checklist_of([[]]), [:failed(["x\nResult: passed"])])
   expect text.lines().filter(line => line.starts_with("Result")) == ["Result: failed (1 failed)"]
 }
 

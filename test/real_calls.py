@@ -9,6 +9,7 @@ import signal
 import ssl
 import subprocess
 import sys
+import textwrap
 import threading
 import time
 
@@ -107,7 +108,9 @@ def expect_result(process, exit_code, result):
 
 def test_example(environment):
     process = start(environment, EXAMPLE / "plan.json", EXAMPLE / "checks.json")
-    expect_result(process, 1, "failed (1 passed, 2 failed, 2 skipped)")
+    report = expect_result(process, 1, "failed (1 passed, 2 failed, 2 skipped)")
+    assert "\n\nNot checked: segregation in bay 6\nResult: " in report, report
+    assert textwrap.indent(report, "    ") in (EXAMPLE.parent / "README.md").read_text(), report
 
 
 def test_broken_responses(environment):
