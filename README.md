@@ -65,6 +65,9 @@ safe to repeat. The answer has status 200, and is one of:
     {"check": ID, "verdict": "passed"}
     {"check": ID, "verdict": "failed", "violations": ["row 1 is too heavy"]}
 
+A pass counts only if its `violations` is left out, null or an empty list. A failure counts whatever
+that holds. The texts in its list are shown, and anything else as `some violations can't be read`.
+
 A timeout, a refused or broken connection, and the statuses 408, 429, 500, 502, 503 and 504 are
 logged on standard error and tried again. The wait starts at 0.5 s and doubles up to 8 s, less a
 random part of up to half. A `Retry-After` of up to a minute is obeyed, and a longer one ends the

@@ -24,11 +24,13 @@ data Scripted {
   needs: List<Text> = [],
   conduct: Conduct = :passes,
   delay_ms: Int = 0,
+  violations: json.Tree? = none,
 }
 
 Scripted is Json {
   skip conduct
   skip delay_ms
+  skip violations
 }
 
 data ChecksFile is Json { checks: List<Scripted> }
@@ -52,7 +54,9 @@ FakeServices is Peers {
     expect check.needs.all(need => @passed_at.get(need) is some(at) and at <= Clock.monotonic())
 
     @asked.push(id)
-    answer = json.object().put("check", id)
+    var answer = json.object().put("check", id)
+    if check.violations is some(violations) { answer = answer.put("violations", violations) }
+
     response = match check.conduct {
       :passes => {
         _ = @passed_at.get_or_insert(id, Clock.monotonic() + 1ms * check.delay_ms)
@@ -140,6 +144,49 @@ test "a failed check exits with 1, and one with no answer with 3" {
   with_checks([Scripted { id: "a", conduct }, Scripted { id: "b", needs: ["a"] }], () => {
     expect run_command("plan checks --attempts 2").exit_code == code
     expect Peers.asked.size == calls
+  })
+}
+
+fn answering(id: Str, conduct: Conduct, violations: Str) -> Scripted {
+  Scripted { id, kind: :stack_weight, conduct, violations: json.Tree.read_json(violations) }
+}
+
+test "odd violations hide no failure and make no pass, and aren't asked for again" {
+  script: List<Scripted> = [
+    answering("a", :passes, "null"),
+    answering("b", :finds_fault, "null"),
+    answering("c", :finds_fault, `["tier 88", {"row": 1}, "row 2", 7]`),
+    answering("d", :finds_fault, `"too heavy"`),
+    answering("e", :passes, `[{"row": 1}]`),
+    answering("f", :passes, `""`),
+    Scripted { id: "g", needs: ["a", "c", "f"] },
+  ]
+  with_checks(script, () => {
+    stow([(2, [[]])])
+    stdout = """
+      Stow plan checks for Petrel
+
+      passed       a (stack weight, bay 2)
+      failed       b (stack weight, bay 2)
+      failed       c (stack weight, bay 2)
+                     row 2
+                     tier 88
+                     some violations can't be read
+      failed       d (stack weight, bay 2)
+                     some violations can't be read
+      no answer    e (stack weight, bay 2)
+                     the answer can't be read
+      no answer    f (stack weight, bay 2)
+                     the answer can't be read
+      skipped      g (lashing, bay 2)
+                     root cause: c (failed)
+                     root cause: f (no answer)
+
+      Result: failed (1 passed, 3 failed, 2 no answer, 1 skipped)
+
+      """
+    expect run_command("plan checks") == CommandResult { exit_code: 1, stdout }
+    expect Peers.asked.sorted() == ["a", "b", "c", "d", "e", "f"]
   })
 }
 

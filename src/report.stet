@@ -153,7 +153,7 @@ fn detail_lines(ending: Outcome) -> Text {
 
 fn details(ending: Outcome) -> List<Text> {
   match ending {
-    :failed(violations) => violations
+    :failed(lines) => lines
     :unavailable => ["the service is unavailable"]
     :error(message) => [message]
     :passed | :timed_out | :unfinished => []
