@@ -47,7 +47,8 @@ None.
 - A TLS handshake times out after 25 s, even if `--timeout` is longer.
 - Stack weight and lashing share one service's places, and segregation has the other's, even if both
   have the same address. A check keeps its place while it waits to be tried again.
-- `--parallel` isn't lowered to fit the limit on open files. 256 fits in the usual 1,024. With too
+- `--parallel` isn't lowered to fit the limit on open files. 256 makes up to 512 calls at once, and
+  needs about 530 open files over http and 600 over https, so it fits in the usual 1,024. With too
   few, there's a warning, and checks get no answer.
 - After a signal, a check is `interrupted` if it was ready, in flight or waiting to be tried again.
   Those behind it are `skipped`.

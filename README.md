@@ -36,9 +36,12 @@ no such check. They don't change the result or the exit code.
 
 | Option | Default | |
 |-|-|-|
-| `--parallel N` | 8 | How many checks run at once, from 1 to 256 |
+| `--parallel N` | 8 | How many checks run at once for each service, from 1 to 256 |
 | `--timeout TIME` | 10s | The time limit for each attempt |
 | `--attempts N` | 3 | How many times a check may be tried |
+
+Stack weight and lashing share one N, and segregation has the other. Neither borrows from the other,
+so a service that hangs holds up only its own checks and those that need them.
 
 | Exit code | |
 |-|-|

@@ -69,7 +69,7 @@ class Handler(BaseHTTPRequestHandler):
 
 
 class Server(ThreadingHTTPServer):
-    request_queue_size = 512
+    request_queue_size = 1024
 
 
 @contextlib.contextmanager

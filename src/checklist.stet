@@ -3,10 +3,12 @@ import graph
 import json { Json }
 import ./plan { Name, Plan, Position }
 
-pub table Kind | label: Str {
-  stack_weight | "stack weight"
-  lashing      | "lashing"
-  segregation  | "segregation"
+pub type Service = weight_lashing | dangerous_goods
+
+pub table Kind | label: Str     | service: Service {
+  stack_weight | "stack weight" | :weight_lashing
+  lashing      | "lashing"      | :weight_lashing
+  segregation  | "segregation"  | :dangerous_goods
 }
 
 // A check as the planner wrote it, with its prerequisites by id.

@@ -1,4 +1,4 @@
-import ./checklist { Check, Checklist }
+import ./checklist { Check, Checklist, Kind }
 import ./outcome { Outcome }
 
 // Makes checks c0, c1 and so on, with these prerequisites.
@@ -15,7 +15,7 @@ pub fn checklist_of(needs: [List<Size>]) -> Checklist {
 
 // A generated check. `picks` choose its prerequisites among the earlier checks, and `trouble` is
 // what happens when it's sent, if it doesn't simply pass.
-pub data Sketch { picks: List<u8>, trouble: Outcome? }
+pub data Sketch { kind: Kind, picks: List<u8>, trouble: Outcome? }
 
 pub fn Sketch.outcome(self) -> Outcome { @trouble else :passed }
 
@@ -25,7 +25,13 @@ pub fn sketched_checklist(sketches: [Sketch]) -> Checklist {
     needs[index] = sketches[index].picks.first_items(3).map(pick => Size(Int(pick) % index))
   }
 
-  checklist_of(needs)
+  checks = checklist_of(needs).checks
+  Checklist {
+    checks: List.filled_by(checks.size, index => Check {
+      ..checks[index],
+      kind: sketches[index].kind,
+    }),
+  }
 }
 
 // The outcomes that come of running the checks one at a time.

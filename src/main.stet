@@ -27,7 +27,7 @@ type Timeout = Duration where it > 0s, "must be more than 0s"
 data Options {
   plan_file: cli.File,               // the stow plan, in JSON
   checks_file: cli.File,             // the checks and their prerequisites, in JSON
-  parallel: runner.Parallelism = 8,  // run up to N checks at once
+  parallel: runner.Parallelism = 8,  // run up to N checks at once for each service
   timeout: Timeout = 10s,            // the time limit for each attempt
   attempts: services.Attempts = 3,   // try each check up to N times
 }
@@ -74,10 +74,10 @@ fn run(options: Options) -> report.Verdict {
   }
 
   // They're run within the limits that the planner chose.
-  claim before runner.run_checks(run_services, _, _, workers) {
+  claim before runner.run_checks(run_services, _, _, places) {
     run_services.timeout == options.timeout
       and run_services.max_attempts == options.attempts
-      and workers == options.parallel
+      and places == options.parallel
   }
 
   // What's printed is the report on their outcomes.

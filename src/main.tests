@@ -38,10 +38,16 @@ data ChecksFile is Json { checks: List<Scripted> }
 shared type FakeServices {
   script: List<Scripted> = [],
   asked: List<Text> = [],
+  arrivals: List<(Kind, MonotonicTime)> = [],
   passed_at: Map<Text, MonotonicTime> = Map(),  // when each check's first pass was sent
 }
 
 fn FakeServices.follow(edit self, take script: List<Scripted>) { @script = script }
+
+// When each call about a check of this kind came.
+fn FakeServices.asked_at(self, kind: Kind) -> List<MonotonicTime> {
+  @arrivals.filter(arrival => arrival.0 == kind).map(arrival => arrival.1)
+}
 
 FakeServices is Peers {
   fn respond(edit self, request: PeerRequest) -> FakeResponse {
@@ -54,6 +60,7 @@ FakeServices is Peers {
     expect check.needs.all(need => @passed_at.get(need) is some(at) and at <= Clock.monotonic())
 
     @asked.push(id)
+    @arrivals.push((check.kind, Clock.monotonic()))
     var answer = json.object().put("check", id)
     if check.violations is some(violations) { answer = answer.put("violations", violations) }
 
@@ -202,13 +209,55 @@ test "as many checks run at once as --parallel allows" {
   })
 }
 
-test "by default, 8 checks run at once" {
-  script = List.filled_by(9, index => Scripted { id: "c{index}", delay_ms: 2_000 })
+test "by default, 8 checks run at once for each service" {
+  script = List.filled_by(18, index => Scripted {
+    id: "c{index}",
+    kind: if index < 9 { :lashing } else { :segregation },
+    delay_ms: 2_000,
+  })
+
   with_checks(script, () => {
     process = start_command("plan checks")
     wait(1s)
-    expect Peers.asked.size == 8
+    expect Peers.asked.size == 16 and Peers.asked_at(:segregation).size == 8
     expect process.wait_for_exit(4s) == 0
+  })
+}
+
+test "a service that hangs takes none of the other one's places" {
+  hung = ["g1", "g2", "g3"].map(id => Scripted { id, kind: :segregation, conduct: :hangs })
+  healthy = ["w1", "w2", "w3"].map(id => Scripted { id, kind: :stack_weight, delay_ms: 100 })
+  with_checks(hung + healthy + [Scripted { id: "l1", needs: ["w3"], delay_ms: 100 }], () => {
+    stow([(2, [[]])])
+    process = start_command("plan checks --parallel 2")
+    wait(2s)
+    process.signal(:int)
+    expect process.wait_for_exit(100ms) == 130
+    expect Peers.asked.sorted() == ["g1", "g2", "l1", "w1", "w2", "w3"]
+
+    // A third call is sent only when one of the first two has been answered.
+    weighed = Peers.asked_at(:stack_weight)
+    expect weighed[2] - weighed[0] >= 100ms
+    for id in ["g1", "g2", "g3"] { expect process.stdout().contains("interrupted  {id} ") }
+
+    expect process.stdout().ends_with("\n\nResult: inconclusive (4 passed, 3 interrupted)\n")
+  })
+}
+
+test "a check keeps its place while it waits to be tried again" {
+  (kind, sharing, apart) = each(
+    (Kind.stack_weight, Kind.lashing, Kind.segregation),
+    (:segregation, :segregation, :lashing),
+  )
+  script: List<Scripted> = [
+    Scripted { id: "retrying", kind, conduct: :is_busy },
+    Scripted { id: "queued", kind: sharing },
+    Scripted { id: "apart", kind: apart },
+  ]
+  with_checks(script, () => {
+    expect run_command("plan checks --parallel 1").exit_code == 3
+    expect Peers.asked[..2].has("apart")
+    expect Peers.asked[2..] == ["retrying", "retrying", "queued"]
   })
 }
 

@@ -1,25 +1,29 @@
-// Runs the checks in parallel, each as soon as it's ready and a worker is free.
+// Runs the checks in parallel, each as soon as it's ready and its service has a free place.
 import tasks
 import ./causes { is_possible }
-import ./checklist { Checklist }
+import ./checklist { Checklist, Service }
 import ./outcome { Outcome }
 import ./plan { Plan }
 import ./schedule { Schedule }
 import ./services { Services }
 
-// Each call needs a connection, and this many for each service fit in the usual 1,024 open files.
+// How many checks may run at once for each service. NOTES.md says how many open files that takes.
 pub type Parallelism = Int where 1 <= it <= 256
 
-shared port Board = Schedule { start_next, finish, has_ready, is_over, outcomes_of }
+shared port Board = Schedule { start_next, finish, has_next, is_over, outcomes_of }
 
 // Returns each check's outcome, in the checklist's order.
 pub fn run_checks(
   both: Services,
   stow_plan: Plan,
   list: Checklist,
-  workers: Parallelism,
+  places: Parallelism,
 ) -> List<Outcome> {
   claim is_possible(list, result)
+
+  // There's one schedule, and it gives each service this many places.
+  claim Schedule.new.calls.size == 1
+  claim before Schedule.new(_, given) { given == places }
 
   // It returns what the schedule recorded, and only the workers call a service or change that.
   claim Schedule.outcomes_of returned result
@@ -32,7 +36,9 @@ pub fn run_checks(
   claim never uses Board.finish except [run_next]
 
   changed = tasks.Notify.new()
-  with Board = Schedule(list) {
+  with Board = Schedule(list, places) {
+    // With a worker for every place, a free place always has a free worker.
+    workers = places * Service.all.size
     tasks.each_index(workers, _ => while run_next(both, stow_plan, list, changed) {})
     Board.outcomes_of(list)
   }
@@ -70,6 +76,6 @@ fn run_next(both: Services, stow_plan: Plan, list: Checklist, changed: tasks.Not
 
 // Returns none once no more checks can become ready, or the task is canceled.
 fn wait_for_next(changed: tasks.Notify) -> Size? {
-  has_news = changed.wait_until(() => Board.has_ready() or Board.is_over())
+  has_news = changed.wait_until(() => Board.has_next() or Board.is_over())
   if has_news and not tasks.is_canceled() { Board.start_next() } else { none }
 }

@@ -2,8 +2,11 @@
 part proofs/schedule
 
 import ./causes { has_passed, is_possible, is_ready }
-import ./checklist { Checklist }
+import ./checklist { Checklist, Service }
 import ./outcome { Outcome }
+
+// How many checks each service may have running at once.
+pub type Places = Int where it >= 1
 
 type Stage =
   | waiting(cleared: Size)  // its first `cleared` prerequisites are known to have passed
@@ -14,23 +17,26 @@ type Stage =
 // Where each check is. It's a type of its own because a check is briefly in no queue as it moves.
 type Queues {
   stages: List<Stage>,
-  waiting_for: List<List<Size>>,  // the checks that wait for each check
-  ready: Deque<Size> = Deque(),
+  waiting_for: List<List<Size>>,                 // the checks that wait for each check
+  ready: [Deque<Size>; 2] = [Deque(), Deque()],  // for each service
 }
 
 // A check waits for one prerequisite at a time, and moves on to the next when that passes. So a
 // whole run takes linear time, and a check behind one that doesn't pass just stays where it is.
 pub type Schedule {
   pub readonly list: Checklist,
+  pub readonly places: Places,
   pub readonly outcomes: List<Outcome>,
   queues: Queues,
-  running: Size = 0,
+  running: [Size; 2] = [0, 0],  // for each service
 }
   claim @queues.is_accurate(@list, @outcomes, [])
-  claim @running == @queues.stages.count(stage => stage is :running)
+  claim every service: Service { @running[Int(service)] == @running_at(service) }
+  // Neither service ever has more checks running than it has places.
+  claim every service: Service { @running_at(service) <= @places }
   // A check that has been handed out stays that way.
   claim every pub method {
-    @list == old @list and every index in 0..@list.checks.size {
+    @list == old @list and @places == old @places and every index in 0..@list.checks.size {
       if (old self).has_started(index) { @has_started(index) }
     }
   }
@@ -52,13 +58,24 @@ pub spec fn Schedule.is_due(self, index: Int) -> Bool {
   is_ready(@list, @outcomes, index) and not @has_started(index)
 }
 
+// How many of the service's checks are running.
+pub spec fn Schedule.running_at(self, service: Service) -> Int {
+  range_list(0, @list.checks.size)
+    .count(index => @is_running(index) and @list.checks[index].kind.service == service)
+}
+
+// Whether the check is due, and its own service has a free place. The other one has no say in that.
+pub spec fn Schedule.can_start(self, index: Int) -> Bool {
+  @is_due(index) and @running_at(@list.checks[index].kind.service) < @places
+}
+
 // Whether the checks that have finished are just those whose prerequisites passed.
 pub spec fn Schedule.is_complete(self) -> Bool {
   every index in 0..@list.checks.size { @has_finished(index) == is_ready(@list, @outcomes, index) }
 }
 
-pub fn Schedule.new(list: Checklist) -> Schedule {
-  claim result.list == list
+pub fn Schedule.new(list: Checklist, places: Places) -> Schedule {
+  claim result.list == list and result.places == places
   claim every initial in result.outcomes { initial is :unfinished }
   claim every index in 0..list.checks.size { not result.has_started(index) }
 
@@ -70,18 +87,18 @@ pub fn Schedule.new(list: Checklist) -> Schedule {
   }
 
   queues.advance_all(list, outcomes, List.filled_by(count, index => Size(index)))
-  Schedule { list, outcomes, queues }
+  Schedule { list, places, outcomes, queues }
 }
 
-// Hands out the check that has been ready for longest, or none if none is ready just now.
+// Hands out the check that has been ready for longest at a service with a free place, if any.
 pub fn Schedule.start_next(edit self) -> Size? {
   // A check only starts after all of its prerequisites have passed.
   claim if result is some(index) { is_ready(@list, @outcomes, index) }
   claim @list == old @list and @outcomes == old @outcomes
 
-  // No check is handed out twice, and none is held back.
+  // No check is handed out twice, and none is held back while its own service has a free place.
   claim if result is some(index) { not (old self).has_started(index) and @is_running(index) }
-  claim (result is none) == every index in 0..@list.checks.size { not (old self).is_due(index) }
+  claim (result is none) == every index in 0..@list.checks.size { not (old self).can_start(index) }
 
   // No other check counts as handed out.
   claim every index in 0..@list.checks.size {
@@ -89,9 +106,10 @@ pub fn Schedule.start_next(edit self) -> Size? {
       and @has_finished(index) == (old self).has_finished(index)
   }
 
-  index = try @queues.ready.pop_front()
+  service = try @next_service()
+  index = try @queues.ready[Int(service)].pop_front()
   @queues.stages[index] = :running
-  @running += 1
+  @running[Int(service)] += 1
   index
 }
 
@@ -108,7 +126,7 @@ pub fn Schedule.finish(edit self, index: Size, ending: Outcome) {
       and @has_started(other) == (old self).has_started(other)
   }
 
-  @running -= 1
+  @running[Int(@list.checks[index].kind.service)] -= 1
   @queues.stages[index] = :finished
   @outcomes[index] = ending
   if ending is :passed {
@@ -117,17 +135,28 @@ pub fn Schedule.finish(edit self, index: Size, ending: Outcome) {
   }
 }
 
-pub fn Schedule.has_ready(self) -> Bool {
-  claim result == any index in 0..@list.checks.size { @is_due(index) }
+pub fn Schedule.has_next(self) -> Bool {
+  claim result == any index in 0..@list.checks.size { @can_start(index) }
 
-  not @queues.ready.is_empty()
+  @next_service() is not none
+}
+
+// Returns a service that has both a ready check and a free place.
+fn Schedule.next_service(self) -> Service? {
+  for service in Service.all {
+    if @running[Int(service)] < @places and not @queues.ready[Int(service)].is_empty() {
+      return service
+    }
+  }
+
+  none
 }
 
 pub fn Schedule.is_over(self) -> Bool {
   // It's over as soon as every check whose prerequisites passed has had its turn, and no sooner.
   claim result == @is_complete()
 
-  @queues.ready.is_empty() and @running == 0
+  @queues.ready.all(queue => queue.is_empty()) and @running == [0, 0]
 }
 
 // It's given the list because a proof can't tell which one a schedule that tasks share was made
@@ -192,5 +221,5 @@ fn Queues.advance(
   }
 
   @stages[index] = :ready
-  @ready.push_back(index)
+  @ready[Int(list.checks[index].kind.service)].push_back(index)
 }

@@ -10,18 +10,18 @@ fn Schedule.start_all(edit self) -> List<Size> {
 
 test "a check waits for the last of its prerequisites, whichever that is" {
   (first, last) = each((Size(0), Size(1)), (Size(1), Size(0)))
-  var schedule = Schedule(checklist_of([[], [], [0, 1, 0]]))
+  var schedule = Schedule(checklist_of([[], [], [0, 1, 0]]), 8)
   expect schedule.start_all() == [0, 1]
 
   schedule.finish(first, :passed)
-  expect not schedule.has_ready() and not schedule.is_over()
+  expect not schedule.has_next() and not schedule.is_over()
 
   schedule.finish(last, :passed)
   expect schedule.start_all() == [2]
 }
 
 test "nothing but a pass lets the next check start" {
-  var schedule = Schedule(checklist_of([[], [0]]))
+  var schedule = Schedule(checklist_of([[], [0]]), 8)
   expect schedule.start_all() == [0]
 
   schedule.finish(0, each(Outcome.failed([]), :timed_out, :unavailable, :error(""), :unfinished))
@@ -32,7 +32,7 @@ test "in any order, each check whose prerequisites pass starts once, as soon as 
   sketches: List<Sketch>,
 ) {
   list = sketched_checklist(sketches)
-  var schedule = Schedule(list), started = List<Size>(), running = List<Size>()
+  var schedule = Schedule(list, sketches.size + 1), started = List<Size>(), running = List<Size>()
   while not schedule.is_over() {
     batch = schedule.start_all()
     started.extend(batch)
@@ -44,6 +44,35 @@ test "in any order, each check whose prerequisites pass starts once, as soon as 
 
     finished = running.swap_remove(Sim.below(running.size))
     schedule.finish(finished, sketches[finished].outcome())
+  }
+
+  expect running.is_empty()
+  expect schedule.outcomes == outcomes_in_turn(sketches)
+}
+
+test "with few places, each service runs as many of its due checks as fit, and no more" (
+  sketches: List<Sketch>,
+) {
+  list = sketched_checklist(sketches)
+  places = 1 + Sim.below(3)
+  var schedule = Schedule(list, places), running = List<Size>(), finished = List<Size>()
+  while not schedule.is_over() {
+    running.extend(schedule.start_all())
+    for is_goods in [false, true] {
+      var due = List<Size>()
+      for index, check in list.checks {
+        is_ours = (check.kind is :segregation) == is_goods and not finished.has(index)
+        if is_ours and check.needs.all(need => schedule.outcomes[need] is :passed) {
+          due.push(index)
+        }
+      }
+
+      expect running.count(index => due.has(index)) == min(due.size, places)
+    }
+
+    index = running.swap_remove(Sim.below(running.size))
+    schedule.finish(index, sketches[index].outcome())
+    finished.push(index)
   }
 
   expect running.is_empty()

@@ -112,9 +112,9 @@ fn Services.send(self, kind: Kind, question: Str) -> web.SendResult {
     allow_close_delimited: true,  // An answer's JSON shows whether it's whole.
   }
 
-  site = match kind {
-    :stack_weight | :lashing => @weight_lashing
-    :segregation => @dangerous_goods
+  site = match kind.service {
+    :weight_lashing => @weight_lashing
+    :dangerous_goods => @dangerous_goods
   }
 
   // Without `connect_timeout`, a TLS handshake would get only 10 s.

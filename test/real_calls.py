@@ -91,8 +91,10 @@ def save(name, value):
     return name
 
 
-def start(environment, *arguments, log=None):
+def start(environment, *arguments, log=None, open_files=None):
     command = [os.environ["PROGRAM"], *arguments]
+    if open_files:
+        command = ["sh", "-c", f'ulimit -n {open_files} && exec "$0" "$@"', *command]
     return subprocess.Popen(command, env=environment, stdout=subprocess.PIPE, stderr=log, text=True)
 
 
@@ -201,6 +203,32 @@ def test_slow_handshake():
         expect_result(process, 0, "passed (1 passed)")
 
 
+def test_most_places():
+    """Two services at one address each get 256 calls at once, in the open files that NOTES.md gives."""
+    class Crowded(services.Handler):
+        def answer(self, question):
+            with lock:
+                running[self.path] += 1
+                most[self.path] = max(most[self.path], running[self.path])
+                if sum(running.values()) == 512:
+                    is_full.set()
+            is_full.wait(30)
+            with lock:
+                running[self.path] -= 1
+            super().answer(question)
+
+    names = [(f"{kind}-{n}", kind) for kind in ["segregation", "lashing"] for n in range(300)]
+    checks = save("checks", {"checks": [check(name, kind=kind) for name, kind in names]})
+    plan = save("plan", {"vessel": "Petrel", "bays": [{"number": 2, "containers": []}]})
+    options = ["--parallel", "256", "--attempts", "1", "--timeout", "1m"]
+    for serving, open_files in [(services.serving, 530), (serving_https, 600)]:
+        lock, is_full = threading.Lock(), threading.Event()
+        running, most = collections.Counter(), collections.Counter()
+        with serving(Crowded) as environment:
+            expect_result(start(environment, plan, checks, *options, open_files=open_files), 0, "passed (600 passed)")
+        assert is_full.is_set() and list(most.values()) == [256, 256], most
+
+
 def test_largest_answer(environment):
     """An answer of 16 MiB is read. One more byte makes it no answer, and it isn't asked for again."""
     limit = 16 << 20
@@ -263,4 +291,5 @@ with services.serving(Unreliable) as served:
 
 test_service_with_one_thread()
 test_framings()
+test_most_places()
 test_slow_handshake()

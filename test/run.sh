@@ -30,3 +30,4 @@ expect_text err "WEIGHT_LASHING_URL isn't set"
 
 expect_exit 0 "$PROGRAM" --help
 expect_text out usage
+expect_text out 'for each service'

@@ -33,7 +33,8 @@ spec fn Queues.has_every_check(self, list: Checklist, loose: [Size]) -> Bool {
         or (@awaited(list, index) is some(need)
           and @waiting_for.get(need) is some(waiters)
           and waiters.has(index))
-      :ready => @ready.items().has(index)
+      :ready =>
+        list.checks.get(index) is some(check) and @ready[Int(check.kind.service)].items().has(index)
       :running | :finished => true
     }
   }
@@ -43,8 +44,13 @@ spec fn Queues.has_every_check(self, list: Checklist, loose: [Size]) -> Bool {
 spec fn Queues.has_no_strays(self, list: Checklist, outcomes: [Outcome], loose: [Size]) -> Bool {
   is_distinct(loose)
     and every index in loose { @stages.get(index) is some(:waiting(_)) }
-    and is_distinct(@ready.items())
-    and every index in @ready { @stages.get(index) is some(:ready) }
+    and every at, queue in @ready {
+      is_distinct(queue.items()) and every index in queue {
+        @stages.get(index) is some(:ready)
+          and list.checks.get(index) is some(check)
+          and Int(check.kind.service) == at
+      }
+    }
     and every need, waiters in @waiting_for {
       is_distinct(waiters) and every index in waiters {
         @awaited(list, index) == need and not has_passed(outcomes, need) and not loose.has(index)
