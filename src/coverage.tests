@@ -1,4 +1,3 @@
-import ./checklist { Check }
 import ./plan { Container }
 
 // Few numbers, so that generated checks often meet generated bays.
@@ -25,8 +24,8 @@ test "a bay is named exactly when its cargo is due a check that isn't listed" (
     var expected = List<Int>()
     for number in 0..=5 {
       cargo = is_dangerous.get(number) else continue
-      is_owed = if kind is :segregation { cargo.has(true) } else { cargo.size > 0 }
-      if is_owed and not listed.has((kind, number)) { expected.push(number) }
+      is_needed = if kind is :segregation { cargo.has(true) } else { cargo.size > 0 }
+      if is_needed and not listed.has((kind, number)) { expected.push(number) }
     }
 
     expect unchecked_bays(Plan { vessel: "Petrel", bays }, Checklist { checks }, kind) == expected

@@ -111,21 +111,14 @@ pub fn render(stow_plan: Plan, list: Checklist, outcomes: [Outcome]) -> Text use
   claim result
     == "Stow plan checks for {stow_plan.vessel}\n\n"
       + body
-      + "\n"
-      + unchecked_line(:stack_weight, unchecked_bays(stow_plan, list, :stack_weight))
-      + unchecked_line(:lashing, unchecked_bays(stow_plan, list, :lashing))
-      + unchecked_line(:segregation, unchecked_bays(stow_plan, list, :segregation))
+      + "\n{unchecked_lines(stow_plan, list)}"
       + "Result: {verdict(outcomes).name} ({tally(findings_of(list, outcomes))})\n"
 
   findings = findings_of(list, outcomes)
   var text = "Stow plan checks for {stow_plan.vessel}\n\n"
   for index in 0..outcomes.size { text.add(lines_about(list, outcomes, findings, index)) }
 
-  text.add("\n")
-  for kind in Kind.all {
-    text.add(unchecked_line(kind, unchecked_bays(stow_plan, list, kind)))
-  }
-
+  text.add("\n{unchecked_lines(stow_plan, list)}")
   text.add("Result: {verdict(outcomes).name} ({tally(findings)})\n")
   text
 }
@@ -158,6 +151,20 @@ fn details(ending: Outcome) -> List<Text> {
     :error(message) => [message]
     :passed | :timed_out | :unfinished => []
   }
+}
+
+fn unchecked_lines(stow_plan: Plan, list: Checklist) -> Text {
+  claim result
+    == unchecked_line(:stack_weight, unchecked_bays(stow_plan, list, :stack_weight))
+      + unchecked_line(:lashing, unchecked_bays(stow_plan, list, :lashing))
+      + unchecked_line(:segregation, unchecked_bays(stow_plan, list, :segregation))
+
+  var text = ""
+  for kind in Kind.all {
+    text.add(unchecked_line(kind, unchecked_bays(stow_plan, list, kind)))
+  }
+
+  text
 }
 
 // Returns a line such as "Not checked: lashing in bays 6, 10", or nothing if there are no bays.
