@@ -193,6 +193,7 @@ fn Queues.advance_all(edit self, list: Checklist, outcomes: [Outcome], loose: [S
   claim @is_accurate(list, outcomes, []) and has_same_turns(old @stages, @stages)
 
   for done, index in loose {
+    // The checks that the loop hasn't reached are the only ones that are still in no queue.
     invariant @is_accurate(list, outcomes, loose[done..]) and has_same_turns(old @stages, @stages)
 
     @advance(list, outcomes, index, proof_only(loose[done + 1..]))
