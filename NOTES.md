@@ -1,7 +1,8 @@
 # Notes
 
 ## Open questions
-None.
+- **What if an answer repeats `violations`?** The ticket names only a repeated verdict. A failure
+  still counts, with the texts of each list, so that it isn't hidden. A pass is `no answer`.
 
 ## Rules that must always hold
 1. A check is never sent to a service until all of its prerequisites have passed.

@@ -83,22 +83,27 @@ Proved, for every input:
   with just the kind, bay and prerequisites that were written, and no others. The proof starts from
   the decoded JSON. That a sound file is accepted, and the order of the list, are only tested.
 - **The schedule** hands out a check only when all of its prerequisites are recorded as passed, and
-  never twice. It hands one out whenever one is due, and is over exactly when every check whose
+  never twice. It never has more than `--parallel` checks running for a service, and hands one out
+  whenever one is due and its own service has a free place. It's over exactly when every check whose
   prerequisites passed has had its turn. Two schedules that are over, and got the same answers, have
-  the same outcomes, in whatever order those came.
+  the same outcomes, in whatever order those came. Which service a kind belongs to is only tested.
 - **A worker** asks once about the check that it was handed, and records what came of it under that
-  check. Nothing else uses the network. That the workers wake up and keep going until the schedule
-  is over, and how many run at once, are only tested.
+  check. Nothing else uses the network. That there's a worker for every place, and that they wake up
+  and keep going until the schedule is over, are only tested.
 - **Asking about a check** gives a pass exactly when a 200 response came which, as it was decoded,
   names that check, says that it passed and lists no violations. It gives a failure exactly when
-  such a response says that it failed. Decoding, and what's sent where, are only tested.
+  such a response says that it failed, whatever its violations. Decoding, which violations are
+  shown, and what's sent where, are only tested.
 - **The attempts.** The HTTP client is given at most `--attempts` calls for a check, each limited to
   `--timeout`, and marked as not to be resent or to share a connection. If they run out, the check
   has timed out exactly when one of them did. That the client obeys, which errors are tried again,
   and the waits are only tested.
 - **The root causes** of a check are exactly those behind it, at any distance, that didn't pass
   although their own prerequisites did. Each is listed once, in the checks' order.
-- **The report** depends only on the vessel's name, the checks and their outcomes. Its text gives
+- **The unchecked bays** of a kind are exactly those that are due such a check and have none in the
+  list. Each is listed once, in rising order. A kind gets a line above `Result:` exactly when it has
+  any, in the order stack weight, lashing, segregation. What the line says is only tested.
+- **The report** depends only on the plan, the checks and their outcomes. Its text gives
   each check the status of its outcome, or `skipped` exactly when a prerequisite didn't pass. A
   skipped check lists its root causes with their statuses, and has at least one. The lines of
   detail, the names of the kinds and the counts in the last line are only tested.
