@@ -1,8 +1,10 @@
 # Notes
 
 ## Open questions
-- **What if an answer repeats `violations`?** The ticket names only a repeated verdict. A failure
-  still counts, with the texts of each list, so that it isn't hidden. A pass is `no answer`.
+- **What if a verdict reaches `--max-age` during a run?** Age is judged once, when the run starts,
+  so it's still reused. Otherwise what's asked would depend on how long the prerequisites took.
+- **What if a service quotes its own key in a violation?** Lines of detail are kept as they came, so
+  the answers file would then show it, as the report does. The program writes no address there.
 
 ## Rules that must always hold
 1. A check is never sent to a service until all of its prerequisites have passed.
@@ -19,6 +21,12 @@
     never counts.
 11. Neither service has more than `--parallel` checks running, and a ready check never waits for the
     other service's places.
+12. A verdict is reused only if that service gave it for the same question, and it isn't too old.
+13. A kept pass never counts while one of its check's prerequisites hasn't passed.
+14. If the services always give the same verdict on the same question, a finished run's report is
+    the same with `--answers` as without.
+15. No run that exits with 2 creates or changes the answers file, and one that's killed leaves the
+    old file or the new one, whole.
 
 ## Other rules
 - The report follows the order of the checks file, except that a prerequisite moves ahead of the
@@ -41,6 +49,8 @@
 - `"violations": null` means the same as leaving the field out.
 - A failure is `failed`, and isn't tried again, whatever its `violations` holds. The texts in a list
   are shown. Anything else adds one last line, `some violations can't be read`.
+- A failure that repeats `violations` counts, with the texts of each list. Such a pass is
+  `no answer`.
 - A status other than 200 decides an attempt by itself. So a 503 whose body then stalls is a
   temporary error, and not a timeout.
 - An answer with no stated length counts as a broken connection if it's empty, or is a JSON object
@@ -54,3 +64,12 @@
 - After a signal, a check is `interrupted` if it was ready, in flight or waiting to be tried again.
   Those behind it are `skipped`.
 - A signal that comes while the report is waiting for a slow reader cuts the report short.
+- The answers file is checked after the plan and the checks, and before the addresses. It's empty
+  only if it has no bytes. Its folder isn't made, so a missing one shows when saving fails.
+- A hazard class that's listed twice makes another question than one that's listed once.
+- Two addresses are the same if their calls go to the same URL, query included. So a slash at the
+  end doesn't matter, but another name for the same host does.
+- A check counts as asked once its first attempt begins, whatever comes of it. One that's skipped,
+  or is still waiting for a place at a signal, counts as neither asked nor reused.
+- The answers are saved, and the counts printed, before the report is written. So both happen even
+  if it can't be.
