@@ -23,7 +23,7 @@ pub fn run_checks(
 
   // There's one schedule, and it gives each service this many places.
   claim Schedule.new.calls.size == 1
-  claim before Schedule.new(_, given) { given == places }
+  claim before Schedule.new(_, given, _) { given == places }
 
   // It returns what the schedule recorded, and only the workers call a service or change that.
   claim Schedule.outcomes_of returned result
@@ -36,7 +36,7 @@ pub fn run_checks(
   claim never uses Board.finish except [run_next]
 
   changed = tasks.Notify.new()
-  with Board = Schedule(list, places) {
+  with Board = Schedule(list, places, List.filled(list.checks.size, none)) {
     // With a worker for every place, a free place always has a free worker.
     workers = places * Service.all.size
     tasks.each_index(workers, _ => while run_next(both, stow_plan, list, changed) {})

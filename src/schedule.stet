@@ -1,8 +1,9 @@
-// Decides which check may run next. It makes no calls and doesn't know the time.
+// Decides which check may run next, and when a kept verdict counts. It makes no calls and reads no
+// clock.
 part proofs/schedule
 
 import ./causes { has_passed, is_possible, is_ready }
-import ./checklist { Checklist, Service }
+import ./checklist { Check, Checklist, Service }
 import ./outcome { Outcome }
 
 // How many checks each service may have running at once.
@@ -14,11 +15,21 @@ type Stage =
   | running
   | finished
 
+// The queue that a check joins when it's ready. Each service has one, and kept verdicts the last.
+type Lane = Int where 0 <= it <= reuse_lane
+
+const reuse_lane = 2
+
+fn lane_of(check: Check, kept: Outcome?) -> Lane {
+  if kept is none { Int(check.kind.service) } else { reuse_lane }
+}
+
 // Where each check is. It's a type of its own because a check is briefly in no queue as it moves.
 type Queues {
   stages: List<Stage>,
-  waiting_for: List<List<Size>>,                 // the checks that wait for each check
-  ready: [Deque<Size>; 2] = [Deque(), Deque()],  // for each service
+  lanes: List<Lane>,
+  waiting_for: List<List<Size>>,                          // the checks that wait for each check
+  ready: [Deque<Size>; 3] = [Deque(), Deque(), Deque()],  // for each lane
 }
 
 // A check waits for one prerequisite at a time, and moves on to the next when that passes. So a
@@ -26,11 +37,13 @@ type Queues {
 pub type Schedule {
   pub readonly list: Checklist,
   pub readonly places: Places,
+  pub readonly kept: List<Outcome?>,  // each check's verdict from an earlier run
   pub readonly outcomes: List<Outcome>,
   queues: Queues,
   running: [Size; 2] = [0, 0],  // for each service
 }
   claim @queues.is_accurate(@list, @outcomes, [])
+  claim @queues.follows(@list, @kept, @outcomes) and @queues.ready[reuse_lane].size == 0
   claim every service: Service { @running[Int(service)] == @running_at(service) }
   // Neither service ever has more checks running than it has places.
   claim every service: Service { @running_at(service) <= @places }
@@ -74,20 +87,36 @@ pub spec fn Schedule.is_complete(self) -> Bool {
   every index in 0..@list.checks.size { @has_finished(index) == is_ready(@list, @outcomes, index) }
 }
 
-pub fn Schedule.new(list: Checklist, places: Places) -> Schedule {
-  claim result.list == list and result.places == places
-  claim every initial in result.outcomes { initial is :unfinished }
-  claim every index in 0..list.checks.size { not result.has_started(index) }
+// Whether each kept verdict counts exactly when all of its check's prerequisites have passed.
+pub spec fn reuses(list: Checklist, kept: [Outcome?], outcomes: [Outcome]) -> Bool {
+  kept.size == outcomes.size and every index, earlier in kept {
+    if earlier is some(verdict) {
+      outcomes[index] == if is_ready(list, outcomes, index) { verdict } else { :unfinished }
+    }
+  }
+}
+
+pub fn Schedule.new(list: Checklist, places: Places, kept: List<Outcome?>) -> Schedule {
+  require kept.size == list.checks.size
+  claim result.list == list and result.places == places and result.kept == kept
+  claim reuses(list, kept, result.outcomes)
+  claim every index, earlier in kept {
+    if earlier is none {
+      result.outcomes[index] is :unfinished and not result.has_started(index)
+    }
+  }
 
   count = list.checks.size
-  outcomes = List.filled(count, Outcome.unfinished)
+  var outcomes = List.filled(count, Outcome.unfinished)
   var queues = Queues {
     stages: List.filled(count, Stage.waiting(0)),
+    lanes: List.filled_by(count, index => lane_of(list.checks[index], kept[index])),
     waiting_for: List.filled(count, List<Size>()),
   }
 
   queues.advance_all(list, outcomes, List.filled_by(count, index => Size(index)))
-  Schedule { list, places, outcomes, queues }
+  queues.reuse_all(list, kept, edit outcomes)
+  Schedule { list, places, kept, outcomes, queues }
 }
 
 // Hands out the check that has been ready for longest at a service with a free place, if any.
@@ -95,6 +124,9 @@ pub fn Schedule.start_next(edit self) -> Size? {
   // A check only starts after all of its prerequisites have passed.
   claim if result is some(index) { is_ready(@list, @outcomes, index) }
   claim @list == old @list and @outcomes == old @outcomes
+
+  // A check that has a kept verdict is never handed out, so it takes no place.
+  claim if result is some(index) { @kept[index] is none }
 
   // No check is handed out twice, and none is held back while its own service has a free place.
   claim if result is some(index) { not (old self).has_started(index) and @is_running(index) }
@@ -113,26 +145,30 @@ pub fn Schedule.start_next(edit self) -> Size? {
   index
 }
 
-// Records the outcome of a check that `start_next` handed out.
+// Records the outcome of a check that `start_next` handed out, and reuses the verdicts that it
+// frees.
 pub fn Schedule.finish(edit self, index: Size, ending: Outcome) {
   require @queues.stages.get(index) is some(:running)
 
-  // No other outcome changes, so the order in which checks finish leaves no trace.
-  claim @list == old @list and @outcomes == (old @outcomes).with_item_at(index, ending)
+  // A kept verdict counts at once, whether or not there's a free place.
+  claim @list == old @list and @kept == old @kept and reuses(@list, @kept, @outcomes)
 
-  // Just this check counts as having had its turn.
-  claim every other in 0..@list.checks.size {
-    @has_finished(other) == ((old self).has_finished(other) or other == index)
-      and @has_started(other) == (old self).has_started(other)
+  // No other outcome changes, so the order in which checks finish leaves no trace.
+  claim @outcomes[index] == ending and every other, earlier in @kept {
+    if earlier is none and other != index { @outcomes[other] == (old @outcomes)[other] }
+  }
+
+  // Of the checks that need a call, just this one counts as having had its turn.
+  claim every other, earlier in @kept {
+    if earlier is none {
+      @has_finished(other) == ((old self).has_finished(other) or other == index)
+        and @has_started(other) == (old self).has_started(other)
+    }
   }
 
   @running[Int(@list.checks[index].kind.service)] -= 1
-  @queues.stages[index] = :finished
-  @outcomes[index] = ending
-  if ending is :passed {
-    released = replace(edit @queues.waiting_for[index], [])
-    @queues.advance_all(@list, @outcomes, released)
-  }
+  @queues.record(@list, edit @outcomes, index, ending)
+  @queues.reuse_all(@list, @kept, edit @outcomes)
 }
 
 pub fn Schedule.has_next(self) -> Bool {
@@ -187,6 +223,31 @@ pub proof fn order_is_ignored(one: Schedule, other: Schedule) {
   agree_up_to(one, other, one.list.checks.size)
 }
 
+// Gives each ready check that has a kept verdict that outcome, which may make others ready.
+fn Queues.reuse_all(edit self, list: Checklist, kept: [Outcome?], edit outcomes: List<Outcome>) {
+  while @ready[reuse_lane].pop_front() is some(index) {
+    verdict = kept[index] else panic("only a check with a kept verdict is in this lane")
+    @stages[index] = :running
+    @record(list, edit outcomes, index, verdict)
+  }
+}
+
+// Ends a running check. If it passed, those that were waiting for it move on.
+fn Queues.record(
+  edit self,
+  list: Checklist,
+  edit outcomes: List<Outcome>,
+  index: Size,
+  ending: Outcome,
+) {
+  @stages[index] = :finished
+  outcomes[index] = ending
+  if ending is :passed {
+    released = replace(edit @waiting_for[index], [])
+    @advance_all(list, outcomes, released)
+  }
+}
+
 // Puts each of these checks, which are in no queue, in the one where it belongs.
 fn Queues.advance_all(edit self, list: Checklist, outcomes: [Outcome], loose: [Size]) {
   proved require @is_accurate(list, outcomes, loose)
@@ -222,5 +283,5 @@ fn Queues.advance(
   }
 
   @stages[index] = :ready
-  @ready[Int(list.checks[index].kind.service)].push_back(index)
+  @ready[@lanes[index]].push_back(index)
 }

@@ -1,6 +1,10 @@
 import sim
 import ./helpers { Sketch, checklist_of, outcomes_in_turn, sketched_checklist }
 
+fn afresh(list: Checklist, places: Places) -> Schedule {
+  Schedule(list, places, List.filled(list.checks.size, none))
+}
+
 fn Schedule.start_all(edit self) -> List<Size> {
   var started = List<Size>()
   while @start_next() is some(index) { started.push(index) }
@@ -10,7 +14,7 @@ fn Schedule.start_all(edit self) -> List<Size> {
 
 test "a check waits for the last of its prerequisites, whichever that is" {
   (first, last) = each((Size(0), Size(1)), (Size(1), Size(0)))
-  var schedule = Schedule(checklist_of([[], [], [0, 1, 0]]), 8)
+  var schedule = afresh(checklist_of([[], [], [0, 1, 0]]), 8)
   expect schedule.start_all() == [0, 1]
 
   schedule.finish(first, :passed)
@@ -21,7 +25,7 @@ test "a check waits for the last of its prerequisites, whichever that is" {
 }
 
 test "nothing but a pass lets the next check start" {
-  var schedule = Schedule(checklist_of([[], [0]]), 8)
+  var schedule = afresh(checklist_of([[], [0]]), 8)
   expect schedule.start_all() == [0]
 
   schedule.finish(0, each(Outcome.failed([]), :timed_out, :unavailable, :error(""), :unfinished))
@@ -32,7 +36,7 @@ test "in any order, each check whose prerequisites pass starts once, as soon as 
   sketches: List<Sketch>,
 ) {
   list = sketched_checklist(sketches)
-  var schedule = Schedule(list, sketches.size + 1), started = List<Size>(), running = List<Size>()
+  var schedule = afresh(list, sketches.size + 1), started = List<Size>(), running = List<Size>()
   while not schedule.is_over() {
     batch = schedule.start_all()
     started.extend(batch)
@@ -55,7 +59,7 @@ test "with few places, each service runs as many of its due checks as fit, and n
 ) {
   list = sketched_checklist(sketches)
   places = 1 + Sim.below(3)
-  var schedule = Schedule(list, places), running = List<Size>(), finished = List<Size>()
+  var schedule = afresh(list, places), running = List<Size>(), finished = List<Size>()
   while not schedule.is_over() {
     running.extend(schedule.start_all())
     for is_goods in [false, true] {
@@ -76,5 +80,33 @@ test "with few places, each service runs as many of its due checks as fit, and n
   }
 
   expect running.is_empty()
+  expect schedule.outcomes == outcomes_in_turn(sketches)
+}
+
+test "a kept verdict counts as soon as its prerequisites pass, though every place is taken" {
+  kept: List<Outcome?> = [none, none, :passed, :failed(["loose"]), :passed, :passed]
+  var schedule = Schedule(checklist_of([[], [], [0], [2], [3], []]), 1, kept)
+  expect schedule.start_all() == [0]
+  expect schedule.outcomes[2..] == [:unfinished, :unfinished, :unfinished, :passed]
+
+  schedule.finish(0, :passed)
+  expect schedule.outcomes[2..] == [:passed, :failed(["loose"]), :unfinished, :passed]
+  expect schedule.start_all() == [1]
+}
+
+test "whichever outcomes are kept, the rest are asked for, and it ends the same" (
+  drawn: List<(Sketch, Bool)>,
+) {
+  sketches = drawn.map(((sketch, _)) => sketch)
+  kept = drawn.map(((sketch, is_kept)) => if is_kept { some(sketch.outcome()) } else { none })
+  var schedule = Schedule(sketched_checklist(sketches), 1 + Sim.below(3), kept)
+  var running = List<Size>()
+  while not schedule.is_over() {
+    running.extend(schedule.start_all())
+    index = running.swap_remove(Sim.below(running.size))
+    expect kept[index] is none
+    schedule.finish(index, sketches[index].outcome())
+  }
+
   expect schedule.outcomes == outcomes_in_turn(sketches)
 }

@@ -6,10 +6,23 @@ part of schedule
 spec fn Queues.is_accurate(self, list: Checklist, outcomes: [Outcome], loose: [Size]) -> Bool {
   outcomes.size == list.checks.size
     and @stages.size == list.checks.size
+    and @lanes.size == list.checks.size
     and @waiting_for.size == list.checks.size
     and @has_true_stages(list, outcomes)
     and @has_every_check(list, loose)
     and @has_no_strays(list, outcomes, loose)
+}
+
+// Whether each check has its own lane, and one with a kept verdict only ever ends with that
+// verdict.
+spec fn Queues.follows(self, list: Checklist, kept: [Outcome?], outcomes: [Outcome]) -> Bool {
+  kept.size == list.checks.size and every index, earlier in kept {
+    @lanes.get(index) == lane_of(list.checks[index], earlier)
+      and if earlier is some(verdict) {
+        @stages.get(index) is not some(:running)
+          and if @stages.get(index) is some(:finished) { outcomes.get(index) == verdict }
+      }
+  }
 }
 
 spec fn Queues.has_true_stages(self, list: Checklist, outcomes: [Outcome]) -> Bool {
@@ -33,8 +46,7 @@ spec fn Queues.has_every_check(self, list: Checklist, loose: [Size]) -> Bool {
         or (@awaited(list, index) is some(need)
           and @waiting_for.get(need) is some(waiters)
           and waiters.has(index))
-      :ready =>
-        list.checks.get(index) is some(check) and @ready[Int(check.kind.service)].items().has(index)
+      :ready => @lanes.get(index) is some(lane) and @ready[lane].items().has(index)
       :running | :finished => true
     }
   }
@@ -46,9 +58,7 @@ spec fn Queues.has_no_strays(self, list: Checklist, outcomes: [Outcome], loose: 
     and every index in loose { @stages.get(index) is some(:waiting(_)) }
     and every at, queue in @ready {
       is_distinct(queue.items()) and every index in queue {
-        @stages.get(index) is some(:ready)
-          and list.checks.get(index) is some(check)
-          and Int(check.kind.service) == at
+        @stages.get(index) is some(:ready) and @lanes.get(index) is some(lane) and lane == at
       }
     }
     and every need, waiters in @waiting_for {
