@@ -21,16 +21,17 @@ pub fn question(stow_plan: Plan, check: Check) -> Text {
   other_bays: List<Bay>? = match check.kind {
     :stack_weight | :lashing => none
     // Dangerous goods have to be kept apart from those in other bays too.
-    :segregation => dangerous_goods_outside(stow_plan, check.bay)
+    :segregation => dangerous_goods(stow_plan, outside: check.bay)
   }
 
   json.encode(Question { check: check.id, vessel: stow_plan.vessel, bay, other_bays })
 }
 
-fn dangerous_goods_outside(stow_plan: Plan, number: Int) -> List<Bay> {
+// Returns the bays that have dangerous goods, with just those containers.
+pub fn dangerous_goods(stow_plan: Plan, outside: Int? = none) -> List<Bay> {
   stow_plan.bays.filter_map(bay => {
     containers = bay.containers.filter(container => not container.hazard_classes.is_empty())
-    if bay.number == number or containers.is_empty() { return none }
+    if bay.number == outside or containers.is_empty() { return none }
     some(Bay { number: bay.number, containers })
   })
 }

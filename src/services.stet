@@ -3,7 +3,7 @@ import json
 import system
 import tasks
 import web
-import ./checklist { Check, Kind }
+import ./checklist { Check, Kind, Service }
 import ./outcome { Outcome }
 import ./plan { Plan }
 import ./protocol
@@ -102,6 +102,20 @@ pub fn Services.run(self, stow_plan: Plan, check: Check) -> Outcome {
   if has_timed_out { :timed_out } else { :unavailable }
 }
 
+fn Services.site(self, service: Service) -> web.Site {
+  match service {
+    :weight_lashing => @weight_lashing
+    :dangerous_goods => @dangerous_goods
+  }
+}
+
+// Returns where the service's calls go. That may hold a key, so it mustn't be shown or saved.
+pub fn Services.address(self, service: Service) -> Text {
+  site = @site(service)
+  base = site.address_of("/checks") else panic("any site may have this path")
+  "{base}?{site.own_query()}"
+}
+
 fn Services.send(self, kind: Kind, question: Str) -> web.SendResult {
   call = web.Request {
     method: "POST",
@@ -112,10 +126,7 @@ fn Services.send(self, kind: Kind, question: Str) -> web.SendResult {
     allow_close_delimited: true,  // An answer's JSON shows whether it's whole.
   }
 
-  site = match kind.service {
-    :weight_lashing => @weight_lashing
-    :dangerous_goods => @dangerous_goods
-  }
+  site = @site(kind.service)
 
   // Without `connect_timeout`, a TLS handshake would get only 10 s.
   service = web.Client { site, network: web.Network { reuse: :never, connect_timeout: @timeout } }
