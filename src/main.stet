@@ -1,4 +1,5 @@
 // stowcheck PLAN CHECKS [--parallel N] [--timeout DURATION] [--attempts N]
+//                       [--answers FILE] [--max-age DURATION]
 //
 // Runs the checks on a stow plan, and prints a report. WEIGHT_LASHING_URL and DANGEROUS_GOODS_URL
 // say where the two services are.
@@ -9,28 +10,37 @@ import io
 import settings
 import sockets
 import system
+import tasks
 import web
+import ./answers { Answers }
 import ./causes { is_possible }
-import ./checklist
-import ./plan
+import ./checklist { Checklist }
+import ./fingerprint
+import ./plan { Plan }
 import ./report
 import ./runner
+import ./schedule { Results }
 import ./services { Services }
 
 // How long the calls have to wind down after a signal, before it ends the program outright.
 const stop_grace = 5s
 
+const default_max_age = 24h
+
 type Timeout = Duration where it > 0s, "must be more than 0s"
+type MaxAge = Duration where it >= 0s, "can't be negative"
 
 // Runs the checks on a stow plan. Set WEIGHT_LASHING_URL and DANGEROUS_GOODS_URL to the addresses
 // of the two services.
 data Options {
-  plan_file: cli.File,               // the stow plan, in JSON
-  checks_file: cli.File,             // the checks and their prerequisites, in JSON
+  plan_file: cli.File,  // the stow plan, in JSON
+  checks_file: cli.File,  // the checks and their prerequisites, in JSON
   parallel: runner.Parallelism = 8,  // run up to N checks at once for each service
-  timeout: Timeout = 10s,            // the time limit for each attempt
-  attempts: services.Attempts = 3,   // try each check up to N times
-}
+  timeout: Timeout = 10s,  // the time limit for each attempt
+  attempts: services.Attempts = 3,  // try each check up to N times
+  answers: cli.File?,  // keep verdicts in this file, and ask only about what changed
+  max_age: MaxAge?,  // forget kept verdicts that are at least this old (24h by default)
+} where max_age is none or answers is not none, "--max-age needs --answers"
 
 Options is cli.Cli {
   plan_file as "PLAN"
@@ -64,17 +74,55 @@ fn unusable(what: Str, problem: Str) -> Failure {
   :cannot_start("can't use the {what}: {system.unquoted_line(problem)}")
 }
 
+// Returns the kept verdicts that aren't too old.
+fn load_answers(options: Options) -> Answers {
+  file = options.answers else return Answers()
+  source = io.read(file.path()) catch io.Error { reason: :missing, .. } { [] }
+  var known = answers.parse(source)
+
+  // The clock is read last, or what another run has just saved might seem to be in the future.
+  known.forget_old(Clock.now(), options.max_age else default_max_age)
+  known
+}
+
+// Runs the checks with the verdicts that are known, and saves those together with the new ones.
+fn run_and_keep(
+  both: Services,
+  stow_plan: Plan,
+  list: Checklist,
+  places: runner.Parallelism,
+  take known: Answers,
+  file: Path,
+) -> Results {
+  questions = fingerprint.of_checks(both, stow_plan, list)
+  kept = questions.map(question => known.recall(question))
+
+  // A signal that came meanwhile has to be noticed before any call begins.
+  _ = tasks.yield_now()
+  results = runner.run_checks(both, stow_plan, list, places, kept)
+  for index, question in questions {
+    if results.ended_at[index] is some(time) { known.keep(question, results.outcomes[index], time) }
+  }
+
+  as_cleanup(() => io.save(file, known.encode())) catch e {
+    Log.line("stowcheck: can't save the answers: {e}")
+  }
+
+  Log.line("stowcheck: {results.reused_count()} reused, {results.asked_count()} asked")
+  results
+}
+
 fn run(options: Options) -> report.Verdict {
   claim never uses network except [runner.run_checks]
   claim runner.run_checks.calls.size <= 1
 
   // The checks that are run are the ones that were read.
-  claim before runner.run_checks(_, run_plan, run_list, _) {
+  claim before runner.run_checks(_, run_plan, run_list, _, _) {
     plan.parse returned run_plan and checklist.parse returned run_list
   }
 
   // They're run within the limits that the planner chose.
-  claim before runner.run_checks(run_services, _, _, places) {
+  claim before runner.run_checks(run_services, _, _, places, _) {
     run_services.timeout == options.timeout
       and run_services.max_attempts == options.attempts
       and places == options.parallel
@@ -82,15 +130,16 @@ fn run(options: Options) -> report.Verdict {
 
   // What's printed is the report on their outcomes.
   claim before io.write_stdout(text) {
-    any runner.run_checks(_, run_plan, run_list, _) returned ended {
-      is_possible(run_list, ended) and text == report.render(run_plan, run_list, ended)
+    any runner.run_checks(_, run_plan, run_list, _, _) returned ended {
+      is_possible(run_list, ended.outcomes)
+        and text == report.render(run_plan, run_list, ended.outcomes)
     }
   }
 
   // A run that has written its report always gives that report's verdict.
   claim succeeds == (io.write_stdout returned _)
   claim if succeeds {
-    any runner.run_checks returned ended { result == report.verdict(ended) }
+    any runner.run_checks returned ended { result == report.verdict(ended.outcomes) }
   }
 
   stow_plan = plan.parse(io.read(options.plan_file.path())) catch e { fail unusable("plan", "{e}") }
@@ -98,24 +147,27 @@ fn run(options: Options) -> report.Verdict {
     fail unusable("checks", "{e}")
   }
 
+  known = load_answers(options) catch e { fail unusable("answers", "{e}") }
   both = configured_services(options) catch e { fail Failure.cannot_start("{e}") }
 
   // The pool is quiet because each attempt that goes wrong is logged with its check's id.
-  (outcomes, received) = with Http = client.new_pool(quiet: true) {
-    sockets.until_signal(
-      [:int, :term, :hup],
-      stop_grace,
-      () => runner.run_checks(both, stow_plan, list, options.parallel),
-    )
+  (results, received) = with Http = client.new_pool(quiet: true) {
+    sockets.until_signal([:int, :term, :hup], stop_grace, () => {
+      if options.answers is some(file) {
+        run_and_keep(both, stow_plan, list, options.parallel, known, file.path())
+      } else {
+        runner.run_checks(both, stow_plan, list, options.parallel, list.checks.map(_ => none))
+      }
+    })
   }
 
-  io.write_stdout(report.render(stow_plan, list, outcomes)) catch e {
+  io.write_stdout(report.render(stow_plan, list, results.outcomes)) catch e {
     fail Failure.report_lost("can't write the report: {e}")
   }
 
   // Shells expect a program to end by the signal that it received.
   if received is some(signal) { Signals.exit_with_signal(signal) }
-  report.verdict(outcomes)
+  report.verdict(results.outcomes)
 }
 
 fn main() -> u8 {

@@ -3,8 +3,8 @@ import json { Json }
 import sim
 import unix
 import server/scenarios {
-  CommandResult, FakeResponse, PeerRequest, Peers, peer_address, run_command, set_peer,
-  start_command, wait, write_file,
+  CommandResult, FakeResponse, PeerRequest, Peers, move_clock, peer_address, read_file, run_command,
+  set_peer, start_command, wait, write_file,
 }
 import ./checklist { Kind }
 import ./plan { Bay, Container, Plan }
@@ -41,6 +41,9 @@ shared type FakeServices {
   arrivals: List<(Kind, MonotonicTime)> = [],
   passed_at: Map<Text, MonotonicTime> = Map(),  // when each check's first pass was sent
 }
+
+// Returns the id in each call since this was last asked, sorted.
+fn FakeServices.take_asked(edit self) -> List<Text> { replace(edit @asked, []).sorted() }
 
 fn FakeServices.follow(edit self, take script: List<Scripted>) { @script = script }
 
@@ -590,5 +593,120 @@ test "a signal also stops the workers that have nothing to do" {
     process.signal(:int)
     expect process.wait_for_exit(100ms) == 130
     expect process.stdout().ends_with("Result: inconclusive (1 interrupted)\n")
+  })
+}
+
+// ## Kept verdicts
+
+const keeping = "plan checks --answers kept.json"
+
+fn rescript(script: List<Scripted>) {
+  write_file("checks", json.encode(ChecksFile { checks: script }))
+  Peers.follow(script)
+}
+
+// Runs the command, and expects one call about each of `asked`, and no others.
+fn expect_run(reused: Int, asked: List<Text>, command: Str = keeping) -> CommandResult {
+  finished = run_command(command)
+  expect Peers.take_asked() == asked.sorted()
+  expect finished.stderr == "stowcheck: {reused} reused, {asked.size} asked\n"
+  finished
+}
+
+test "a run that's refused creates and changes no answers file" {
+  (command, before, message) = each(
+    ("plan checks --answers plan", none, "can't use the answers"),
+    ("plan checks --answers checks", none, "can't use the answers"),
+    ("plan checks --answers .", none, "can't use the answers"),
+    ("{keeping} --max-age 0s", some("w2 passed\n"), "can't use the answers"),
+    ("plan checks --max-age {each("1h", "24h")}", none, "--answers"),
+    ("{keeping} --max-age=-1s", none, "--max-age"),
+    ("checks checks --answers kept.json", some("w2 passed\n"), "can't use the plan"),
+    ("plan no-checks --answers kept.json", some("w2 passed\n"), "no checks"),
+    ("WEIGHT_LASHING_URL=x {keeping}", some("w2 passed\n"), "can't use the answers"),
+    ("WEIGHT_LASHING_URL=x {keeping}", each(none, some("")), "WEIGHT_LASHING_URL"),
+  )
+  with_checks([Scripted { id: "w2", kind: :stack_weight }], () => {
+    write_file("no-checks", `{"checks": []}`)
+    if before is some(text) { write_file("kept.json", text) }
+    refused = run_command(command)
+    expect refused.exit_code == 2 and refused.stdout == "" and refused.stderr.contains(message)
+    expect not refused.stderr.contains("reused") and Peers.asked.is_empty()
+    expect read_file("kept.json") == before and read_file("plan") == plan_json
+  })
+}
+
+test "another kind, address or vessel makes a question new, but not another order or needs" {
+  a = Scripted { id: "a", kind: :stack_weight }
+  g = Scripted { id: "g", kind: :segregation }
+  with_checks([a, g], () => {
+    if each(false, true) { write_file("kept.json", "") }
+    stow([(2, [["3", "8"]])])
+    first = expect_run(0, ["a", "g"])
+
+    stow([(2, [["8", "3"]])])
+    rescript([a, Scripted { ..g, needs: ["a"] }])
+    expect expect_run(2, []).stdout == first.stdout
+
+    rescript([Scripted { ..a, kind: :lashing }, Scripted { ..g, needs: ["a"] }])
+    _ = expect_run(1, ["a"])
+
+    with_key = "DANGEROUS_GOODS_URL='{peer_address("goods")}/?key=sesame' {keeping}"
+    _ = expect_run(1, ["g"], with_key)
+
+    write_file("plan", (read_file("plan") else panic("no plan")).replace("Petrel", "Fulmar"))
+    _ = expect_run(0, ["a", "g"], with_key)
+    _ = expect_run(1, ["g"], with_key.replace("sesame", "barley"))
+    expect scenarios.count_writes_containing("sesame") == 0
+    expect read_file("kept.json") is some(saved) and not saved.contains("127.0.0.1")
+  })
+}
+
+test "after an outage and an interrupt, only what got no verdict is asked again" {
+  w1 = Scripted { id: "w1", kind: :stack_weight }
+  others: List<Scripted> = [Scripted { ..w1, id: "w2" }, Scripted { id: "l2", needs: ["w2"] }]
+  g = Scripted { id: "g", kind: :segregation }
+  command = "{keeping} --parallel 1"
+  with_checks([Scripted { ..w1, conduct: :refuses }] + others, () => {
+    stow([(2, [["3", "8"]])])
+    expect expect_run(0, ["w1", "w2", "l2"], command).exit_code == 3
+
+    rescript([Scripted { ..w1, conduct: :hangs }] + others + [g])
+    process = start_command(command)
+    wait(2s)
+    process.signal(:int)
+    expect process.wait_for_exit(1s) == 130 and Peers.take_asked() == ["g", "w1"]
+    expect process.stdout().contains("interrupted  w1 ")
+    expect process.stdout().ends_with("Result: inconclusive (3 passed, 1 interrupted)\n")
+    expect process.stderr() == "stowcheck: 2 reused, 2 asked\n"
+
+    rescript([w1] + others + [g])
+    expect expect_run(3, ["w1"], command).exit_code == 0
+  })
+}
+
+test "reuse doesn't renew a verdict, and one that's too old is forgotten for good" {
+  a = Scripted { id: "a", kind: :stack_weight }
+  with_checks([a], () => {
+    stow([(2, [["3", "8"]])])
+    expect expect_run(0, ["a"]).exit_code == 0
+    move_clock(23h)
+    expect expect_run(1, []).exit_code == 0
+
+    move_clock(2h)
+    rescript([Scripted { ..a, conduct: :hangs }])
+    hung = run_command(keeping)
+    expect Peers.take_asked() == ["a", "a", "a"] and hung.stdout.contains("timed out    a ")
+    expect hung.exit_code == 3 and hung.stderr.ends_with("\nstowcheck: 0 reused, 1 asked\n")
+
+    move_clock(1h)
+    rescript([Scripted { ..a, conduct: :finds_fault }])
+    expect expect_run(0, ["a"], "{keeping} --max-age 48h").exit_code == 1
+
+    move_clock(1m)
+    rescript([a])
+    expect expect_run(0, ["a"], "{keeping} --max-age 0s").exit_code == 0
+    move_clock(1m)
+    expect expect_run(1, []).exit_code == 0
   })
 }

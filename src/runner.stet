@@ -4,29 +4,30 @@ import ./causes { is_possible }
 import ./checklist { Checklist, Service }
 import ./outcome { Outcome }
 import ./plan { Plan }
-import ./schedule { Schedule }
+import ./schedule { Results, Schedule }
 import ./services { Services }
 
 // How many checks may run at once for each service. NOTES.md says how many open files that takes.
 pub type Parallelism = Int where 1 <= it <= 256
 
-shared port Board = Schedule { start_next, finish, has_next, is_over, outcomes_of }
+shared port Board = Schedule { start_next, finish, has_next, is_over, results_of }
 
-// Returns each check's outcome, in the checklist's order.
+// `kept` has each check's verdict from an earlier run, if any, in the checklist's order.
 pub fn run_checks(
   both: Services,
   stow_plan: Plan,
   list: Checklist,
   places: Parallelism,
-) -> List<Outcome> {
-  claim is_possible(list, result)
+  kept: List<Outcome?>,
+) -> Results {
+  claim is_possible(list, result.outcomes) and result.stem_from(list, kept)
 
   // There's one schedule, and it gives each service this many places.
   claim Schedule.new.calls.size == 1
   claim before Schedule.new(_, given, _) { given == places }
 
   // It returns what the schedule recorded, and only the workers call a service or change that.
-  claim Schedule.outcomes_of returned result
+  claim Schedule.results_of returned result
   claim before run_next(worker_services, worker_plan, worker_list, _) {
     worker_services == both and worker_plan == stow_plan and worker_list == list
   }
@@ -36,11 +37,11 @@ pub fn run_checks(
   claim never uses Board.finish except [run_next]
 
   changed = tasks.Notify.new()
-  with Board = Schedule(list, places, List.filled(list.checks.size, none)) {
+  with Board = Schedule(list, places, kept) {
     // With a worker for every place, a free place always has a free worker.
     workers = places * Service.all.size
     tasks.each_index(workers, _ => while run_next(both, stow_plan, list, changed) {})
-    Board.outcomes_of(list)
+    Board.results_of(list, kept)
   }
 }
 
@@ -58,7 +59,7 @@ fn run_next(both: Services, stow_plan: Plan, list: Checklist, changed: tasks.Not
   }
 
   // What came of that is recorded, under that check.
-  claim before Board.finish(index, ending) {
+  claim before Board.finish(index, ending, _) {
     last Board.start_next returned some(started)
       and started == index
       and last Services.run returned given
@@ -69,7 +70,7 @@ fn run_next(both: Services, stow_plan: Plan, list: Checklist, changed: tasks.Not
 
   index = wait_for_next(changed) else return false
   ending = both.run(stow_plan, list.checks[index])
-  Board.finish(index, ending)
+  Board.finish(index, ending, Clock.now())
   changed.wake_all()
   true
 }

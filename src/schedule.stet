@@ -39,11 +39,15 @@ pub type Schedule {
   pub readonly places: Places,
   pub readonly kept: List<Outcome?>,  // each check's verdict from an earlier run
   pub readonly outcomes: List<Outcome>,
+  pub readonly ended_at: List<Moment?>,  // when each check's calls ended, if it had any
   queues: Queues,
   running: [Size; 2] = [0, 0],  // for each service
 }
   claim @queues.is_accurate(@list, @outcomes, [])
   claim @queues.follows(@list, @kept, @outcomes) and @queues.ready[reuse_lane].size == 0
+  claim @ended_at.size == @kept.size and every index, earlier in @kept {
+    (@ended_at[index] is not none) == (earlier is none and @has_finished(index))
+  }
   claim every service: Service { @running[Int(service)] == @running_at(service) }
   // Neither service ever has more checks running than it has places.
   claim every service: Service { @running_at(service) <= @places }
@@ -53,6 +57,34 @@ pub type Schedule {
       if (old self).has_started(index) { @has_started(index) }
     }
   }
+
+// What came of each check, and when its calls ended, if it had any.
+pub data Results { outcomes: List<Outcome>, ended_at: List<Moment?> }
+
+pub fn Results.asked_count(self) -> Int { @ended_at.count(time => time is not none) }
+
+pub fn Results.reused_count(self) -> Int {
+  var count = 0
+  for index, ending in @outcomes {
+    if @ended_at[index] is none and ending is not :unfinished { count += 1 }
+  }
+
+  count
+}
+
+// Whether each kept verdict took the place of its check's calls, if its prerequisites passed.
+pub spec fn Results.stem_from(self, list: Checklist, kept: [Outcome?]) -> Bool {
+  is_possible(list, @outcomes)
+    and reuses(list, kept, @outcomes)
+    and @ended_at.size == kept.size
+    and every index, earlier in kept {
+      if @ended_at[index] is not none {
+        earlier is none
+      } else {
+        earlier is not none or @outcomes[index] is :unfinished
+      }
+    }
+}
 
 pub spec fn Schedule.is_running(self, index: Int) -> Bool {
   @queues.stages.get(index) is some(:running)
@@ -116,7 +148,7 @@ pub fn Schedule.new(list: Checklist, places: Places, kept: List<Outcome?>) -> Sc
 
   queues.advance_all(list, outcomes, List.filled_by(count, index => Size(index)))
   queues.reuse_all(list, kept, edit outcomes)
-  Schedule { list, places, kept, outcomes, queues }
+  Schedule { list, places, kept, outcomes, ended_at: List.filled(count, none), queues }
 }
 
 // Hands out the check that has been ready for longest at a service with a free place, if any.
@@ -147,11 +179,13 @@ pub fn Schedule.start_next(edit self) -> Size? {
 
 // Records the outcome of a check that `start_next` handed out, and reuses the verdicts that it
 // frees.
-pub fn Schedule.finish(edit self, index: Size, ending: Outcome) {
+pub fn Schedule.finish(edit self, index: Size, ending: Outcome, now: Moment) {
   require @queues.stages.get(index) is some(:running)
 
   // A kept verdict counts at once, whether or not there's a free place.
   claim @list == old @list and @kept == old @kept and reuses(@list, @kept, @outcomes)
+
+  claim @ended_at == (old @ended_at).with_item_at(index, some(now))
 
   // No other outcome changes, so the order in which checks finish leaves no trace.
   claim @outcomes[index] == ending and every other, earlier in @kept {
@@ -167,6 +201,7 @@ pub fn Schedule.finish(edit self, index: Size, ending: Outcome) {
   }
 
   @running[Int(@list.checks[index].kind.service)] -= 1
+  @ended_at[index] = now
   @queues.record(@list, edit @outcomes, index, ending)
   @queues.reuse_all(@list, @kept, edit @outcomes)
 }
@@ -195,13 +230,14 @@ pub fn Schedule.is_over(self) -> Bool {
   @queues.ready.all(queue => queue.is_empty()) and @running == [0, 0]
 }
 
-// It's given the list because a proof can't tell which one a schedule that tasks share was made
-// from.
-pub fn Schedule.outcomes_of(self, list: Checklist) -> List<Outcome> {
-  require list == @list
-  claim result == @outcomes and is_possible(list, result)
+// It's given the list and the kept verdicts because a proof can't tell which ones a schedule that
+// tasks share was made from.
+pub fn Schedule.results_of(self, list: Checklist, kept: List<Outcome?>) -> Results {
+  require list == @list and kept == @kept
+  claim result.outcomes == @outcomes and result.ended_at == @ended_at
+  claim result.stem_from(list, kept)
 
-  @outcomes
+  Results { outcomes: @outcomes, ended_at: @ended_at }
 }
 
 // Whether each check that has finished in both ended the same way.

@@ -1,6 +1,8 @@
 import sim
 import ./helpers { Sketch, checklist_of, outcomes_in_turn, sketched_checklist }
 
+const now = Moment.epoch()
+
 fn afresh(list: Checklist, places: Places) -> Schedule {
   Schedule(list, places, List.filled(list.checks.size, none))
 }
@@ -17,10 +19,10 @@ test "a check waits for the last of its prerequisites, whichever that is" {
   var schedule = afresh(checklist_of([[], [], [0, 1, 0]]), 8)
   expect schedule.start_all() == [0, 1]
 
-  schedule.finish(first, :passed)
+  schedule.finish(first, :passed, now)
   expect not schedule.has_next() and not schedule.is_over()
 
-  schedule.finish(last, :passed)
+  schedule.finish(last, :passed, now)
   expect schedule.start_all() == [2]
 }
 
@@ -28,7 +30,11 @@ test "nothing but a pass lets the next check start" {
   var schedule = afresh(checklist_of([[], [0]]), 8)
   expect schedule.start_all() == [0]
 
-  schedule.finish(0, each(Outcome.failed([]), :timed_out, :unavailable, :error(""), :unfinished))
+  schedule.finish(
+    0,
+    each(Outcome.failed([]), :timed_out, :unavailable, :error(""), :unfinished),
+    now,
+  )
   expect schedule.is_over()
 }
 
@@ -47,7 +53,7 @@ test "in any order, each check whose prerequisites pass starts once, as soon as 
     }
 
     finished = running.swap_remove(Sim.below(running.size))
-    schedule.finish(finished, sketches[finished].outcome())
+    schedule.finish(finished, sketches[finished].outcome(), now)
   }
 
   expect running.is_empty()
@@ -75,7 +81,7 @@ test "with few places, each service runs as many of its due checks as fit, and n
     }
 
     index = running.swap_remove(Sim.below(running.size))
-    schedule.finish(index, sketches[index].outcome())
+    schedule.finish(index, sketches[index].outcome(), now)
     finished.push(index)
   }
 
@@ -89,7 +95,7 @@ test "a kept verdict counts as soon as its prerequisites pass, though every plac
   expect schedule.start_all() == [0]
   expect schedule.outcomes[2..] == [:unfinished, :unfinished, :unfinished, :passed]
 
-  schedule.finish(0, :passed)
+  schedule.finish(0, :passed, now)
   expect schedule.outcomes[2..] == [:passed, :failed(["loose"]), :unfinished, :passed]
   expect schedule.start_all() == [1]
 }
@@ -105,7 +111,7 @@ test "whichever outcomes are kept, the rest are asked for, and it ends the same"
     running.extend(schedule.start_all())
     index = running.swap_remove(Sim.below(running.size))
     expect kept[index] is none
-    schedule.finish(index, sketches[index].outcome())
+    schedule.finish(index, sketches[index].outcome(), now)
   }
 
   expect schedule.outcomes == outcomes_in_turn(sketches)
