@@ -73,3 +73,5 @@
   or is still waiting for a place at a signal, counts as neither asked nor reused.
 - The answers are saved, and the counts printed, before the report is written. So both happen even
   if it can't be.
+- After a signal, saving gets 4 s, and then counts as failed. If the disk hangs altogether, the
+  signal ends the run after 5 s, with no report.

@@ -25,6 +25,9 @@ import ./services { Services }
 // How long the calls have to wind down after a signal, before it ends the program outright.
 const stop_grace = 5s
 
+// How much of that a save may take, so that a slow disk doesn't cost the report.
+const save_grace = 4s
+
 const default_max_age = 24h
 
 type Timeout = Duration where it > 0s, "must be more than 0s"
@@ -85,6 +88,14 @@ fn load_answers(options: Options) -> Answers {
   known
 }
 
+fn save_answers(file: Path, known: Answers) {
+  contents = known.encode()
+  io.save(file, contents) catch e {
+    if not tasks.is_canceled() { fail e }
+    tasks.uncanceled(save_grace, () => io.save(file, contents))
+  }
+}
+
 // Runs the checks with the verdicts that are known, and saves those together with the new ones.
 fn run_and_keep(
   both: Services,
@@ -104,9 +115,7 @@ fn run_and_keep(
     if results.ended_at[index] is some(time) { known.keep(question, results.outcomes[index], time) }
   }
 
-  as_cleanup(() => io.save(file, known.encode())) catch e {
-    Log.line("stowcheck: can't save the answers: {e}")
-  }
+  save_answers(file, known) catch e { Log.line("stowcheck: can't save the answers: {e}") }
 
   Log.line("stowcheck: {results.reused_count()} reused, {results.asked_count()} asked")
   results

@@ -710,3 +710,147 @@ test "reuse doesn't renew a verdict, and one that's too old is forgotten for goo
     expect expect_run(1, []).exit_code == 0
   })
 }
+
+test "age counts from each answer, and a verdict that's dated in the future is forgotten" {
+  with_checks([Scripted { id: "early" }, Scripted { id: "late", delay_ms: 8_000 }], () => {
+    _ = expect_run(0, ["early", "late"])
+    _ = expect_run(1, ["early"], "{keeping} --max-age 4s")
+    move_clock(0s - 1h)
+    _ = expect_run(0, ["early", "late"])
+  })
+}
+
+test "a kept pass doesn't count behind a check that didn't pass, but it stays in the file" {
+  rods = Scripted { id: "rods" }
+  with_checks([rods], () => {
+    _ = expect_run(0, ["rods"])
+
+    rescript([
+      Scripted { id: "w", conduct: each(:finds_fault, :refuses) },
+      Scripted { ..rods, needs: ["w"] },
+    ])
+    expect expect_run(0, ["w"]).stdout.contains("skipped      rods ")
+
+    rescript([rods])
+    expect expect_run(1, []).exit_code == 0
+  })
+}
+
+test "a check that's still waiting for a place at a signal doesn't count as asked" {
+  with_checks(["a", "b"].map(id => Scripted { id, conduct: :hangs }), () => {
+    process = start_command("{keeping} --parallel 1")
+    wait(1s)
+    process.signal(:term)
+    expect process.wait_for_exit(1s) == 143
+    expect process.stderr() == "stowcheck: 0 reused, 1 asked\n"
+  })
+}
+
+test "whatever an earlier run kept, the report is the same as without --answers" (drawn: FewDrawn) {
+  script = script_of(drawn)
+
+  // In the earlier run nothing is skipped, and some calls get no verdict.
+  earlier = script.map(check => Scripted {
+    ..check,
+    needs: [],
+    conduct: if Sim.below(3) == 0 { :refuses } else { check.conduct },
+  })
+
+  kept = earlier.filter(check => check.conduct is :passes | :finds_fault).map(check => check.id)
+  due = script.filter(check => model_status(script, check) != "skipped").map(check => check.id)
+  asked = due.filter(id => not kept.has(id))
+  with_checks(earlier, () => {
+    _ = run_command("{keeping} --attempts 1")
+    _ = Peers.take_asked()
+    rescript(script)
+    second = run_command("{keeping} --attempts 1 --parallel {1 + Sim.below(4)}")
+    expect Peers.take_asked() == asked
+    expect second.stderr.ends_with(
+      "stowcheck: {due.size - asked.size} reused, {asked.size} asked\n"
+    )
+    expect lines_about_checks(second.stdout) == model_lines(script)
+
+    plain = run_command("plan checks --attempts 1")
+    expect second.stdout == plain.stdout and second.exit_code == plain.exit_code
+  })
+}
+
+test "the answers are saved even if the report can't be written" {
+  with_checks([Scripted { id: "a" }], () => {
+    process = start_command(keeping)
+    process.close_output()
+    expect process.wait_for_exit(1m) == 4 and Peers.take_asked() == ["a"]
+    expect process.stderr().starts_with("stowcheck: 0 reused, 1 asked\n")
+    _ = expect_run(1, [])
+  })
+}
+
+test "if the answers can't be saved, the report and the exit code stay" {
+  with_checks([Scripted { id: "a", conduct: each(:passes, :finds_fault, :refuses) }], () => {
+    plain = run_command("plan checks")
+    file = each("kept.json", "missing/kept.json")
+    if file == "kept.json" { scenarios.set_disk_fault(:full) }
+
+    unsaved = run_command("plan checks --answers {file}")
+    expect unsaved.stdout == plain.stdout and unsaved.exit_code == plain.exit_code
+    expect unsaved.stderr.starts_with("stowcheck: can't save the answers: ")
+    expect unsaved.stderr.ends_with("\nstowcheck: 0 reused, 1 asked\n")
+  })
+}
+
+test "a signal during a slow save loses neither the answers nor the report" {
+  with_checks([Scripted { id: "a", delay_ms: 1_000 }], () => {
+    process = start_command(keeping)
+    wait(500ms)
+    scenarios.set_disk_fault(:slow(300ms))
+    wait(700ms)
+    expect read_file("kept.json") is none
+    process.signal(:int)
+    expect process.wait_for_exit(5s) == 130 and Peers.take_asked() == ["a"]
+    expect process.stdout().ends_with("Result: passed (1 passed)\n")
+    _ = expect_run(1, [])
+  })
+}
+
+test "after a signal, a disk that's too slow to save doesn't cost the report" {
+  with_checks([Scripted { id: "a", conduct: :hangs }], () => {
+    process = start_command(keeping)
+    wait(1s)
+    scenarios.set_disk_fault(:slow(1m))
+    process.signal(:int)
+    expect process.wait_for_exit(10s) == 130
+    expect process.stdout().ends_with("Result: inconclusive (1 interrupted)\n")
+    expect process.stderr().contains("can't save the answers")
+  })
+}
+
+test "a run that's killed leaves the old answers or the new ones, whole" {
+  script = ["a", "b", "c"].map(id => Scripted { id })
+  with_checks([script[0]], () => {
+    _ = expect_run(0, ["a"])
+    rescript(script)
+
+    // The date may jump too, which mustn't make the first verdict too old or put it in the future.
+    move_clock(100_000h)
+    command = "{keeping} --max-age 200000h"
+    _ = simulate(() => run_command(command))
+    _ = Peers.take_asked()
+    expect run_command(command).exit_code == 0 and not Peers.asked.has("a")
+  })
+}
+
+test "two runs that share the file leave the answers of one of them, whole" {
+  script = ["a", "b", "c"].map(id => Scripted { id, delay_ms: 100 })
+  with_checks(script, () => {
+    write_file("one", json.encode(ChecksFile { checks: script[..1] }))
+    write_file("two", json.encode(ChecksFile { checks: script[1..] }))
+    processes = ["one", "two"].map(name => start_command("plan {name} --answers kept.json"))
+    for process in processes {
+      expect process.wait_for_exit(1m) == 0 and not process.stderr().contains("can't save")
+    }
+
+    _ = Peers.take_asked()
+    expect run_command(keeping).exit_code == 0
+    expect Peers.take_asked() is ["a"] | ["b", "c"]
+  })
+}
