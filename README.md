@@ -39,6 +39,8 @@ no such check. They don't change the result or the exit code.
 | `--parallel N` | 8 | How many checks run at once for each service, from 1 to 256 |
 | `--timeout TIME` | 10s | The time limit for each attempt |
 | `--attempts N` | 3 | How many times a check may be tried |
+| `--answers FILE` | | Where to keep verdicts between runs |
+| `--max-age TIME` | 24h | Kept verdicts that are at least this old are forgotten. It needs `--answers` |
 
 Stack weight and lashing share one N, and segregation has the other. Neither borrows from the other,
 so a service that hangs holds up only its own checks and those that need them.
@@ -52,6 +54,34 @@ so a service that hangs holds up only its own checks and those that need them.
 | 4 | The report couldn't be written |
 
 At SIGINT, SIGTERM or SIGHUP it drops its calls, prints the report so far, and ends by that signal.
+
+## Checking again
+
+With `--answers FILE`, a run keeps its passes and failures, and the next asks only about what
+changed. The toy services get a new address each time they start, so these two runs share one start:
+
+    python3 example/services.py sh -c '
+      tmp/main example/plan.json example/checks.json --answers tmp/kept.json
+      tmp/main example/plan.json example/checks.json --answers tmp/kept.json'
+
+Both print the report above, but the second makes no calls. Standard error has a line from each:
+
+    stowcheck: 0 reused, 3 asked
+    stowcheck: 3 reused, 0 asked
+
+A verdict is reused if the vessel, the check's id, kind and bay, the bay's containers and the
+service's address are all the same. For segregation, so must the dangerous goods in the other bays
+be. The order of things in the files doesn't matter, nor do a check's `needs`. A kept verdict counts
+only once its check's prerequisites have passed in this run, and takes none of `--parallel`'s places.
+
+A verdict stays in FILE, used or not, until a run starts and finds it too old or dated in the future.
+Its age counts from when the service answered. **The program can't tell when a service's own rules
+change.** `--max-age 0s` starts afresh.
+
+A missing or empty FILE has no verdicts. One that can't be read, is cut short or isn't an answers
+file is refused with exit code 2. FILE is saved when the calls end, even after a signal. If that
+fails, the run says so, and its report and exit code stay the same. If two runs share FILE, the last
+to save wins. Each question is saved as a SHA-256 digest, so FILE doesn't show an address or its key.
 
 ## The services
 

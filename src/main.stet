@@ -48,6 +48,7 @@ data Options {
 Options is cli.Cli {
   plan_file as "PLAN"
   checks_file as "CHECKS"
+  answers as "--answers FILE"
 }
 
 // The ways that a run can end without a report. Each one holds the message for the user.

@@ -249,7 +249,7 @@ def test_interrupt(environment):
     expect_result(process, -signal.SIGTERM, "inconclusive (1 passed, 1 interrupted, 1 skipped)")
 
 
-def test_largest_ship(environment):
+def save_largest_ship():
     """24,000 containers, and two chains of 10,000 checks: one that runs and one that's skipped."""
     def container(bay, row, tier):
         weight_kg = 9000 if bay in (7, 31) else 3000
@@ -267,29 +267,33 @@ def test_largest_ship(environment):
         checks += [check(f"{chain}-{n}", [f"{chain}-{n - 1}"], bay=50) for n in range(1, 10000)]
 
     plan = save("plan", {"vessel": "Giant", "bays": bays + [{"number": 50, "containers": []}]})
-    save("checks", {"checks": checks})
-    result = "failed (10148 passed, 2 failed, 10000 skipped)"
+    return plan, save("checks", {"checks": checks}), "failed (10148 passed, 2 failed, 10000 skipped)"
+
+
+def test_largest_ship(environment):
+    plan, checks, result = save_largest_ship()
     one, many = (
-        expect_result(start(environment, plan, "checks", "--parallel", count), 1, result)
+        expect_result(start(environment, plan, checks, "--parallel", count), 1, result)
         for count in ["1", "256"]
     )
     assert one == many
     assert one.count("root cause: stack_weight-7 ") == one.count("root cause: stack_weight-31 ") == 10000
 
 
-with services.serving(Unreliable) as served:
-    for test in [
-        test_example,
-        test_broken_responses,
-        test_dropped_call,
-        test_stale_connections,
-        test_largest_answer,
-        test_interrupt,
-        test_largest_ship,
-    ]:
-        test(served)
+if __name__ == "__main__":
+    with services.serving(Unreliable) as served:
+        for test in [
+            test_example,
+            test_broken_responses,
+            test_dropped_call,
+            test_stale_connections,
+            test_largest_answer,
+            test_interrupt,
+            test_largest_ship,
+        ]:
+            test(served)
 
-test_service_with_one_thread()
-test_framings()
-test_most_places()
-test_slow_handshake()
+    test_service_with_one_thread()
+    test_framings()
+    test_most_places()
+    test_slow_handshake()

@@ -31,3 +31,5 @@ expect_text err "WEIGHT_LASHING_URL isn't set"
 expect_exit 0 "$PROGRAM" --help
 expect_text out usage
 expect_text out 'for each service'
+expect_text out '--answers FILE'
+expect_text out '--max-age TIME'
