@@ -117,6 +117,16 @@ Proved, for every input:
   whenever one is due and its own service has a free place. It's over exactly when every check whose
   prerequisites passed has had its turn. Two schedules that are over, and got the same answers, have
   the same outcomes, in whatever order those came. Which service a kind belongs to is only tested.
+- **Reuse.** A check with a kept verdict is never handed out, so it takes no place. It has that
+  verdict as its outcome exactly when all of its prerequisites have passed. If each kept verdict is
+  the one that a call gives, a finished schedule has the same outcomes as one that makes every call.
+- **The kept verdicts.** A run starts with exactly those in FILE that are younger than `--max-age`
+  and not dated in the future, and each check is offered the one under its question's digest. Before
+  the report, the run tries to save them all, with each new pass and failure. Only a call adds or
+  changes a verdict or its date. What's saved reads back the same. No file changes without
+  `--answers`, or in a run that's refused. Only tested: that two digests are equal just when the
+  questions are the same, that the date is when the service answered, which files are refused, that
+  a save is all or nothing, and the counts on standard error.
 - **A worker** asks once about the check that it was handed, and records what came of it under that
   check. Nothing else uses the network. That there's a worker for every place, and that they wake up
   and keep going until the schedule is over, are only tested.
@@ -144,9 +154,9 @@ Proved, for every input:
 The proofs are about calls that return, and take the claims of Stet's libraries as given.
 
 Checked on every run: each check follows its prerequisites in the list, an outcome is recorded only
-for a check that's running, and the report is for the list that was scheduled.
+for a check that's running, and the report is for the list and kept verdicts that were scheduled.
 
 Also only tested: reading the plan, the options and their defaults, the 16 MiB limit on an answer,
 and all that follows a signal. The tests compare the whole command with a simple model, with and
-without a signal, and run it under simulated faults. A script, which needs python3 and openssl, runs
+without a signal, and run it under simulated faults. Scripts, which need python3 and openssl, run
 the built program over real http and https, and on 24,000 containers and 20,000 checks.

@@ -2,6 +2,7 @@
 import json { Json }
 import ./fingerprint { Fingerprint }
 import ./outcome { Outcome }
+import ./schedule { Results }
 
 pub type Verdict = passed | failed(details: List<Text>)
 pub data Answer { verdict: Verdict, given_at: Moment }
@@ -16,6 +17,13 @@ pub Answers is Json {
 pub fn Answers.new() -> Answers { Answers { by_question: Map() } }
 
 pub fn parse(source: [u8]) -> Answers {
+  claim if source.size == 0 { succeeds and result.by_question.size == 0 }
+
+  // What was saved is read back as it was.
+  claim every saved: Answers {
+    if source.size > 0 and json.spells(source, saved) { succeeds and result == saved }
+  }
+
   if source.is_empty() { Answers() } else { json.decode_saved<Answers>(source) }
 }
 
@@ -39,15 +47,19 @@ pub spec fn Answer.says(self, ending: Outcome) -> Bool {
   }
 }
 
-pub fn Answers.forget_old(edit self, now: Moment, max_age: Duration) {
-  claim every question: Fingerprint {
-    @by_question.get(question)
-      == if (old @by_question).get(question) is some(answer) and answer.is_fresh(now, max_age) {
-        some(answer)
-      } else {
-        none
-      }
+// Whether these are all of the fresh answers in `whole`, and no others.
+pub spec fn Answers.is_fresh_part_of(self, whole: Answers, now: Moment, max_age: Duration) -> Bool {
+  every question: Fingerprint {
+    if whole.by_question.get(question) is some(answer) and answer.is_fresh(now, max_age) {
+      @by_question.get(question) == answer
+    } else {
+      not @by_question.has(question)
+    }
   }
+}
+
+pub fn Answers.forget_old(edit self, now: Moment, max_age: Duration) {
+  claim @is_fresh_part_of(old self, now, max_age)
 
   @by_question.retain((_, answer) => 0s <= now - answer.given_at < max_age)
 }
@@ -84,4 +96,40 @@ pub fn Answers.keep(edit self, question: Fingerprint, ending: Outcome, given_at:
   }
 
   @by_question[question] = Answer { verdict, given_at }
+}
+
+// Whether no verdict was lost, old or new, and each is as it was or as a call about it ended.
+pub spec fn Answers.is_update_of(
+  self,
+  earlier: Answers,
+  questions: [Fingerprint],
+  results: Results,
+) -> Bool {
+  every question: Fingerprint {
+    @by_question.get(question) == earlier.by_question.get(question)
+      or (@by_question.get(question) is some(answer) and any index, asked in questions {
+        asked == question
+          and results.ended_at.get(index) is some(some(time))
+          and time == answer.given_at
+          and results.outcomes.get(index) is some(ending)
+          and answer.says(ending)
+      })
+  }
+    and every index, asked in questions {
+      if results.ended_at.get(index) is some(some(_))
+          and results.outcomes.get(index) is some(:passed | :failed(_)) {
+        @by_question.has(asked)
+      }
+    }
+}
+
+// Keeps the verdicts that came by a call. One that was reused keeps its date.
+pub fn Answers.keep_all(edit self, questions: [Fingerprint], results: Results) {
+  claim @is_update_of(old self, questions, results)
+
+  for index, question in questions {
+    invariant @is_update_of(old self, questions[..index], results)
+
+    if results.ended_at[index] is some(time) { @keep(question, results.outcomes[index], time) }
+  }
 }

@@ -7,6 +7,7 @@ import cli
 import client
 import error
 import io
+import json
 import settings
 import sockets
 import system
@@ -80,6 +81,14 @@ fn unusable(what: Str, problem: Str) -> Failure {
 
 // Returns the kept verdicts that aren't too old.
 fn load_answers(options: Options) -> Answers {
+  claim if succeeds and options.answers is not none {
+    any answers.parse returned stored {
+      any Clock.now returned now {
+        result.is_fresh_part_of(stored, now, options.max_age else 24h)
+      }
+    }
+  }
+
   file = options.answers else return Answers()
   source = io.read(file.path()) catch io.Error { reason: :missing, .. } { [] }
   var known = answers.parse(source)
@@ -90,6 +99,10 @@ fn load_answers(options: Options) -> Answers {
 }
 
 fn save_answers(file: Path, known: Answers) {
+  claim io.save called
+  claim before io.save(_, saved, _) { json.spells(saved, known) }
+  claim never uses files except [io.save]
+
   contents = known.encode()
   io.save(file, contents) catch e {
     if not tasks.is_canceled() { fail e }
@@ -106,16 +119,31 @@ fn run_and_keep(
   take known: Answers,
   file: Path,
 ) -> Results {
+  spec asked = fingerprint.of_checks(both, stow_plan, list)
+
+  // Each check is offered just the verdict that's kept for its own question.
+  claim before runner.run_checks(_, _, _, _, offered) {
+    offered.size == asked.size
+      and every index, question in asked { offered[index] == (old known).recall(question) }
+  }
+
+  claim before runner.run_checks(run_services, run_plan, run_list, _, _) {
+    run_services == both and run_plan == stow_plan and run_list == list
+  }
+
+  // The verdicts are always saved. None is lost, and a new verdict or date only comes from a call.
+  claim save_answers.calls.size == 1
+  claim before save_answers(_, saved) {
+    any runner.run_checks returned ended { saved.is_update_of(old known, asked, ended) }
+  }
+
   questions = fingerprint.of_checks(both, stow_plan, list)
   kept = questions.map(question => known.recall(question))
 
   // A signal that came meanwhile has to be noticed before any call begins.
   _ = tasks.yield_now()
   results = runner.run_checks(both, stow_plan, list, places, kept)
-  for index, question in questions {
-    if results.ended_at[index] is some(time) { known.keep(question, results.outcomes[index], time) }
-  }
-
+  known.keep_all(questions, results)
   save_answers(file, known) catch e { Log.line("stowcheck: can't save the answers: {e}") }
 
   Log.line("stowcheck: {results.reused_count()} reused, {results.asked_count()} asked")
@@ -137,6 +165,21 @@ fn run(options: Options) -> report.Verdict {
       and run_services.max_attempts == options.attempts
       and places == options.parallel
   }
+
+  // Only the verdicts that were loaded are reused, and without --answers there are none.
+  claim before run_and_keep(_, _, _, _, given, _) {
+    last load_answers returned loaded and identical(loaded, given)
+  }
+
+  claim before runner.run_checks(_, _, _, _, kept) {
+    options.answers is not none or every verdict in kept { verdict is none }
+  }
+
+  claim before io.write_stdout(_) { (run_and_keep called) == (options.answers is not none) }
+
+  // No file changes without --answers, or if the run is refused.
+  claim never uses files except [io.read, save_answers]
+  claim if options.answers is none or fails Failure.cannot_start(_) { save_answers never called }
 
   // What's printed is the report on their outcomes.
   claim before io.write_stdout(text) {

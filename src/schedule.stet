@@ -259,9 +259,31 @@ pub proof fn order_is_ignored(one: Schedule, other: Schedule) {
   agree_up_to(one, other, one.list.checks.size)
 }
 
+// If each kept verdict is the one that a call gives, reusing it changes no outcome.
+pub proof fn reuse_is_ignored(reusing: Schedule, asking: Schedule) {
+  require reusing.list == asking.list, reusing.is_complete(), asking.is_complete()
+  require every index, earlier in reusing.kept {
+    if reusing.has_finished(index) and asking.has_finished(index) {
+      asking.outcomes[index] == (earlier else reusing.outcomes[index])
+    }
+  }
+
+  claim reusing.outcomes == asking.outcomes
+
+  order_is_ignored(reusing, asking)
+}
+
 // Gives each ready check that has a kept verdict that outcome, which may make others ready.
 fn Queues.reuse_all(edit self, list: Checklist, kept: [Outcome?], edit outcomes: List<Outcome>) {
+  proved require @is_accurate(list, outcomes, []) and @follows(list, kept, outcomes)
+  claim @is_accurate(list, outcomes, []) and @follows(list, kept, outcomes)
+  claim @ready[reuse_lane].size == 0
+  claim has_same_calls(kept, old @stages, @stages, old outcomes, outcomes)
+
   while @ready[reuse_lane].pop_front() is some(index) {
+    invariant @is_accurate(list, outcomes, []) and @follows(list, kept, outcomes)
+    invariant has_same_calls(kept, old @stages, @stages, old outcomes, outcomes)
+
     verdict = kept[index] else panic("only a check with a kept verdict is in this lane")
     @stages[index] = :running
     @record(list, edit outcomes, index, verdict)
@@ -276,6 +298,11 @@ fn Queues.record(
   index: Size,
   ending: Outcome,
 ) {
+  proved require @is_accurate(list, outcomes, []) and @stages.get(index) is some(:running)
+  claim @is_accurate(list, outcomes, []) and @lanes == old @lanes
+  claim outcomes == (old outcomes).with_item_at(index, ending)
+  claim has_same_turns((old @stages).with_item_at(index, :finished), @stages)
+
   @stages[index] = :finished
   outcomes[index] = ending
   if ending is :passed {

@@ -82,6 +82,24 @@ spec fn has_same_turns(before: [Stage], after: [Stage]) -> Bool {
   }
 }
 
+// Whether the only change in turns and outcomes is that checks with kept verdicts have finished.
+spec fn has_same_calls(
+  kept: [Outcome?],
+  before: [Stage],
+  after: [Stage],
+  old_outcomes: [Outcome],
+  outcomes: [Outcome],
+) -> Bool {
+  every index, earlier in kept {
+    (before.get(index) is some(:running)) == (after.get(index) is some(:running))
+      and (before.get(index) is not some(:finished) or after.get(index) is some(:finished))
+      and if earlier is none {
+        (before.get(index) is some(:finished)) == (after.get(index) is some(:finished))
+          and old_outcomes.get(index) == outcomes.get(index)
+      }
+  }
+}
+
 spec fn is_distinct(indexes: [Size]) -> Bool {
   every later in 0..indexes.size {
     every earlier in 0..later { indexes[earlier] != indexes[later] }
