@@ -16,7 +16,7 @@ import web
 import ./answers { Answers }
 import ./causes { is_possible }
 import ./checklist { Checklist }
-import ./fingerprint
+import ./fingerprint { Fingerprint }
 import ./plan { Plan }
 import ./report
 import ./runner
@@ -116,15 +116,16 @@ fn run_and_keep(
   stow_plan: Plan,
   list: Checklist,
   places: runner.Parallelism,
+  questions: [Fingerprint],
   take known: Answers,
   file: Path,
 ) -> Results {
-  spec asked = fingerprint.of_checks(both, stow_plan, list)
+  proved require questions == fingerprint.of_checks(both, stow_plan, list)
 
   // Each check is offered just the verdict that's kept for its own question.
   claim before runner.run_checks(_, _, _, _, offered) {
-    offered.size == asked.size
-      and every index, question in asked { offered[index] == (old known).recall(question) }
+    offered.size == questions.size
+      and every index, question in questions { offered[index] == (old known).recall(question) }
   }
 
   claim before runner.run_checks(run_services, run_plan, run_list, _, _) {
@@ -134,14 +135,10 @@ fn run_and_keep(
   // The verdicts are always saved. None is lost, and a new verdict or date only comes from a call.
   claim save_answers.calls.size == 1
   claim before save_answers(_, saved) {
-    any runner.run_checks returned ended { saved.is_update_of(old known, asked, ended) }
+    any runner.run_checks returned ended { saved.is_update_of(old known, questions, ended) }
   }
 
-  questions = fingerprint.of_checks(both, stow_plan, list)
   kept = questions.map(question => known.recall(question))
-
-  // A signal that came meanwhile has to be noticed before any call begins.
-  _ = tasks.yield_now()
   results = runner.run_checks(both, stow_plan, list, places, kept)
   known.keep_all(questions, results)
   save_answers(file, known) catch e { Log.line("stowcheck: can't save the answers: {e}") }
@@ -167,7 +164,7 @@ fn run(options: Options) -> report.Verdict {
   }
 
   // Only the verdicts that were loaded are reused, and without --answers there are none.
-  claim before run_and_keep(_, _, _, _, given, _) {
+  claim before run_and_keep(_, _, _, _, _, given, _) {
     last load_answers returned loaded and identical(loaded, given)
   }
 
@@ -203,11 +200,19 @@ fn run(options: Options) -> report.Verdict {
   known = load_answers(options) catch e { fail unusable("answers", "{e}") }
   both = configured_services(options) catch e { fail Failure.cannot_start("{e}") }
 
+  // This comes before signals are caught, since one that's caught during a long computation isn't
+  // noticed until calls have begun.
+  questions: List<Fingerprint> = if options.answers is none {
+    []
+  } else {
+    fingerprint.of_checks(both, stow_plan, list)
+  }
+
   // The pool is quiet because each attempt that goes wrong is logged with its check's id.
   (results, received) = with Http = client.new_pool(quiet: true) {
     sockets.until_signal([:int, :term, :hup], stop_grace, () => {
       if options.answers is some(file) {
-        run_and_keep(both, stow_plan, list, options.parallel, known, file.path())
+        run_and_keep(both, stow_plan, list, options.parallel, questions, known, file.path())
       } else {
         runner.run_checks(both, stow_plan, list, options.parallel, list.checks.map(_ => none))
       }
