@@ -197,7 +197,13 @@ fn run(options: Options) -> report.Verdict {
     fail unusable("checks", "{e}")
   }
 
-  known = load_answers(options) catch e { fail unusable("answers", "{e}") }
+  known = load_answers(options) catch e {
+    fail match e {
+      io.Error(problem) => unusable("answers", "{problem}")
+      json.Error(_) => unusable("answers", "the file is cut short, or isn't an answers file")
+    }
+  }
+
   both = configured_services(options) catch e { fail Failure.cannot_start("{e}") }
 
   // This comes before signals are caught, since one that's caught during a long computation isn't

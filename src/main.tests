@@ -616,7 +616,11 @@ fn expect_run(reused: Int, asked: List<Text>, command: Str = keeping) -> Command
 test "a run that's refused creates and changes no answers file" {
   (command, before, message) = each(
     ("plan checks --answers plan", none, "can't use the answers"),
-    ("plan checks --answers checks", none, "can't use the answers"),
+    (
+      "plan checks --answers checks",
+      none,
+      "can't use the answers: the file is cut short, or isn't",
+    ),
     ("plan checks --answers .", none, "can't use the answers"),
     ("{keeping} --max-age 0s", some("w2 passed\n"), "can't use the answers"),
     ("plan checks --max-age {each("1h", "24h")}", none, "--answers"),
