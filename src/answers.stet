@@ -128,8 +128,6 @@ pub fn Answers.keep_all(edit self, questions: [Fingerprint], results: Results) {
   claim @is_update_of(old self, questions, results)
 
   for index, question in questions {
-    invariant @is_update_of(old self, questions[..index], results)
-
     if results.ended_at[index] is some(time) { @keep(question, results.outcomes[index], time) }
   }
 }

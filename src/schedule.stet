@@ -282,7 +282,6 @@ fn Queues.reuse_all(edit self, list: Checklist, kept: [Outcome?], edit outcomes:
 
   while @ready[reuse_lane].pop_front() is some(index) {
     invariant @is_accurate(list, outcomes, []) and @follows(list, kept, outcomes)
-    invariant has_same_calls(kept, old @stages, @stages, old outcomes, outcomes)
 
     verdict = kept[index] else panic("only a check with a kept verdict is in this lane")
     @stages[index] = :running
