@@ -63,6 +63,7 @@
   few, there's a warning, and checks get no answer.
 - After a signal, a check is `interrupted` if it was ready, in flight or waiting to be tried again.
   Those behind it are `skipped`.
+- A signal that comes while the files are still being read ends the run, with no report or save.
 - A signal that comes while the report is waiting for a slow reader cuts the report short.
 - The answers file is checked after the plan and the checks, and before the addresses. It's empty
   only if it has no bytes. Its folder isn't made, so a missing one shows when saving fails.
