@@ -1,10 +1,13 @@
 # Notes
 
 ## Open questions
-- **What if a verdict reaches `--max-age` during a run?** Age is judged once, when the run starts,
-  so it's still reused. Otherwise what's asked would depend on how long the prerequisites took.
-- **What if a service quotes its own key in a violation?** Lines of detail are kept as they came, so
-  the answers file would then show it, as the report does. The program writes no address there.
+- **What if a chosen bay's check needs one in another bay?** The example's lashing-02 does. The
+  ticket leaves the other bays' checks out, but rules 1 and 3 need their outcomes. So `--bay` also
+  runs such prerequisites, at any distance. They get no line or count in the report, and show only
+  as root causes, without their details. If one fails and no chosen check does, the result is
+  `inconclusive`, with exit code 3. Should they be listed and counted instead?
+- **Should `--max-age` spare the bays that weren't chosen?** It doesn't, since it's their age that
+  drops those verdicts, and not the choice. So `--bay 6 --max-age 0s` starts afresh for every bay.
 
 ## Rules that must always hold
 1. A check is never sent to a service until all of its prerequisites have passed.
@@ -12,7 +15,8 @@
 3. A skipped check names every original failure or timeout behind it, however many skips lie in
    between, and names nothing else.
 4. The same outcomes give the same report, byte for byte, in whatever order they came.
-5. Every check whose prerequisites pass gets its turn, whatever happens to the others.
+5. Every check whose prerequisites pass gets its turn, whatever happens to the others. With `--bay`,
+   that's every check that's in a chosen bay, or that one of those needs.
 6. After an interrupt no new call is made, and the report keeps the answers that had come.
 7. A check is never sent more often than `--attempts` allows.
 8. No two calls share a connection.
@@ -21,12 +25,16 @@
     never counts.
 11. Neither service has more than `--parallel` checks running, and a ready check never waits for the
     other service's places.
-12. A verdict is reused only if that service gave it for the same question, and it isn't too old.
+12. A verdict is reused only if that service gave it for the same question, and it wasn't too old
+    when the run started.
 13. A kept pass never counts while one of its check's prerequisites hasn't passed.
 14. If the services always give the same verdict on the same question, a finished run's report is
     the same with `--answers` as without.
 15. No run that exits with 2 creates or changes the answers file, and one that's killed leaves the
     old file or the new one, whole.
+16. The report lists each of the chosen bays' checks, once.
+17. Choosing bays never drops another bay's verdict from the answers file.
+18. Without `--bay`, every check is run, listed and counted.
 
 ## Other rules
 - The report follows the order of the checks file, except that a prerequisite moves ahead of the
@@ -65,8 +73,19 @@
   Those behind it are `skipped`.
 - A signal that comes while the files are still being read ends the run, with no report or save.
 - A signal that comes while the report is waiting for a slow reader cuts the report short.
-- The answers file is checked after the plan and the checks, and before the addresses. It's empty
-  only if it has no bytes. Its folder isn't made, so a missing one shows when saving fails.
+- The plan and the checks are checked in full, then the chosen bays, the answers file and the
+  addresses. A chosen bay is refused if it isn't in the plan or has no checks, and the lowest such
+  bay is named. A negative `--bay` is a wrong option, and is refused before any file is read.
+- With `--bay`, the report's lines about checks, its counts, the result and the exit code cover just
+  the chosen bays. The `Not checked:` lines and each check's question are still for the whole ship.
+- The counts on standard error include the prerequisites in other bays, whose verdicts are kept and
+  reused like any others.
+- The answers file is empty only if it has no bytes. Its folder isn't made, so a missing one shows
+  when saving fails.
+- A verdict's age is judged once, when the run starts. One that reaches `--max-age` during the run
+  is still reused.
+- Lines of detail are kept as they came. So if a service quotes its own key in a violation, the
+  answers file shows it, as the report does. The program itself writes no address there.
 - A hazard class that's listed twice makes another question than one that's listed once.
 - Two addresses are the same if their calls go to the same URL, query included. So a slash at the
   end doesn't matter, but another name for the same host does.
