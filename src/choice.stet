@@ -1,5 +1,5 @@
 // The bays that a planner chose with --bay, and the checks that a run about them takes.
-import ./checklist { Checklist }
+import ./checklist { Check, Checklist }
 import ./plan { Plan }
 
 // If no bay is chosen, the run is about the whole ship.
@@ -54,4 +54,38 @@ pub fn Choice.new(numbers: [Int], stow_plan: Plan, list: Checklist) -> Choice {
   }
 
   Choice { bays: Set.of(numbers) }
+}
+
+// Whether the run is about this check, so that its report lists and counts it.
+pub fn Choice.covers(self, check: Check) -> Bool { @bays.is_empty() or @bays.has(check.bay) }
+
+// Returns the checks to run, in the same order. Those are the chosen bays' checks and all of their
+// prerequisites, even in other bays, since a check may only be sent once those have passed.
+pub fn Choice.narrow(self, whole: Checklist) -> Checklist { part_of(whole, @needed(whole)) }
+
+// Returns whether each check has to be run.
+fn Choice.needed(self, whole: Checklist) -> List<Bool> {
+  var is_needed = whole.checks.map(check => @covers(check))
+
+  // Prerequisites come first, so going backward reaches those at any distance.
+  for index, check in reverse whole.checks {
+    if is_needed[index] {
+      for need in check.needs { is_needed[need] = true }
+    }
+  }
+
+  is_needed
+}
+
+// Returns the checks that are needed, with each prerequisite's index changed to its new one.
+fn part_of(whole: Checklist, is_needed: [Bool]) -> Checklist {
+  var checks = List<Check>(), new_indexes = List<Size>()
+  for index, check in whole.checks {
+    new_indexes.push(checks.size)
+    if is_needed[index] {
+      checks.push(Check { ..check, needs: check.needs.map(need => new_indexes[need]) })
+    }
+  }
+
+  Checklist { checks }
 }
