@@ -59,6 +59,16 @@ pub fn Choice.new(numbers: [Int], stow_plan: Plan, list: Checklist) -> Choice {
 // Whether the run is about this check, so that its report lists and counts it.
 pub fn Choice.covers(self, check: Check) -> Bool { @bays.is_empty() or @bays.has(check.bay) }
 
+// Returns the index of each check that it covers, in rising order.
+pub fn Choice.covered(self, list: Checklist) -> List<Size> {
+  var indexes = List<Size>()
+  for index, check in list.checks {
+    if @covers(check) { indexes.push(index) }
+  }
+
+  indexes
+}
+
 // Returns the checks to run, in the same order. Those are the chosen bays' checks and all of their
 // prerequisites, even in other bays, since a check may only be sent once those have passed.
 pub fn Choice.narrow(self, whole: Checklist) -> Checklist { part_of(whole, @needed(whole)) }

@@ -1,5 +1,5 @@
 // stowcheck PLAN CHECKS [--parallel N] [--timeout DURATION] [--attempts N]
-//                       [--answers FILE] [--max-age DURATION]
+//                       [--answers FILE] [--max-age DURATION] [--bay N]...
 //
 // Runs the checks on a stow plan, and prints a report. WEIGHT_LASHING_URL and DANGEROUS_GOODS_URL
 // say where the two services are.
@@ -16,6 +16,7 @@ import web
 import ./answers { Answers }
 import ./causes { is_possible }
 import ./checklist { Checklist }
+import ./choice { Choice }
 import ./fingerprint { Fingerprint }
 import ./plan { Plan }
 import ./report
@@ -44,12 +45,14 @@ data Options {
   attempts: services.Attempts = 3,  // try each check up to N times
   answers: cli.File?,  // keep verdicts in this file, and ask only about what changed
   max_age: MaxAge?,  // forget kept verdicts that are at least this old (24h by default)
+  bays: List<plan.Position> = [],  // check just this bay, and what its checks need
 } where max_age is none or answers is not none, "--max-age needs --answers"
 
 Options is cli.Cli {
   plan_file as "PLAN"
   checks_file as "CHECKS"
   answers as "--answers FILE"
+  bays as "--bay N"
 }
 
 // The ways that a run can end without a report. Each one holds the message for the user.
@@ -151,9 +154,12 @@ fn run(options: Options) -> report.Verdict {
   claim never uses network except [runner.run_checks]
   claim runner.run_checks.calls.size <= 1
 
-  // The checks that are run are the ones that were read.
+  // The checks that are run are the ones that were read, narrowed to the bays that were chosen.
+  claim before Choice.new(numbers, _, _) { numbers == options.bays }
   claim before runner.run_checks(_, run_plan, run_list, _, _) {
-    plan.parse returned run_plan and checklist.parse returned run_list
+    plan.parse returned run_plan and any checklist.parse returned written {
+      any Choice.new returned asked_for { run_list == asked_for.narrow(written) }
+    }
   }
 
   // They're run within the limits that the planner chose.
@@ -181,22 +187,35 @@ fn run(options: Options) -> report.Verdict {
   // What's printed is the report on their outcomes.
   claim before io.write_stdout(text) {
     any runner.run_checks(_, run_plan, run_list, _, _) returned ended {
-      is_possible(run_list, ended.outcomes)
-        and text == report.render(run_plan, run_list, ended.outcomes)
+      is_possible(run_list, ended.outcomes) and any checklist.parse returned written {
+        any Choice.new returned asked_for {
+          text == report.render(run_plan, written, asked_for, run_list, ended.outcomes)
+        }
+      }
     }
   }
 
   // A run that has written its report always gives that report's verdict.
   claim succeeds == (io.write_stdout returned _)
   claim if succeeds {
-    any runner.run_checks returned ended { result == report.verdict(ended.outcomes) }
+    any runner.run_checks(_, _, run_list, _, _) returned ended {
+      is_possible(run_list, ended.outcomes)
+        and any Choice.new returned asked_for {
+          result == report.verdict(asked_for, run_list, ended.outcomes)
+        }
+    }
   }
 
   stow_plan = plan.parse(io.read(options.plan_file.path())) catch e { fail unusable("plan", "{e}") }
-  list = checklist.parse(io.read(options.checks_file.path()), stow_plan) catch e {
+  whole = checklist.parse(io.read(options.checks_file.path()), stow_plan) catch e {
     fail unusable("checks", "{e}")
   }
 
+  chosen = Choice(options.bays, stow_plan, whole) catch e {
+    fail Failure.cannot_start(system.unquoted_line("{e}"))
+  }
+
+  list = chosen.narrow(whole)
   known = load_answers(options) catch e {
     fail match e {
       io.Error(problem) => unusable("answers", "{problem}")
@@ -225,13 +244,13 @@ fn run(options: Options) -> report.Verdict {
     })
   }
 
-  io.write_stdout(report.render(stow_plan, list, results.outcomes)) catch e {
+  io.write_stdout(report.render(stow_plan, whole, chosen, list, results.outcomes)) catch e {
     fail Failure.report_lost("can't write the report: {e}")
   }
 
   // Shells expect a program to end by the signal that it received.
   if received is some(signal) { Signals.exit_with_signal(signal) }
-  report.verdict(results.outcomes)
+  report.verdict(chosen, list, results.outcomes)
 }
 
 fn main() -> u8 {

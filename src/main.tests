@@ -858,3 +858,130 @@ test "two runs that share the file leave the answers of one of them, whole" {
     expect Peers.take_asked() is ["a"] | ["b", "c"]
   })
 }
+
+// ## Chosen bays
+
+// The example's checks, in which lashing-02 needs a check in bay 6.
+fn example_checks(weight_06: Conduct, goods_02: Conduct) -> List<Scripted> {
+  [
+    Scripted { id: "weight-02", kind: :stack_weight },
+    Scripted { id: "weight-06", kind: :stack_weight, bay: 6, conduct: weight_06 },
+    Scripted { id: "goods-02", kind: :segregation, conduct: goods_02 },
+    Scripted { id: "lashing-06", bay: 6, needs: ["weight-06"] },
+    Scripted { id: "lashing-02", needs: ["weight-02", "goods-02", "lashing-06"] },
+  ]
+}
+
+fn stow_example() { stow([(2, [[], ["3"]]), (6, [[], ["5.1"]]), (10, [])]) }
+
+test "with --bay, only that bay is asked about and reported" {
+  with_checks(example_checks(:finds_fault, :finds_fault), () => {
+    stow_example()
+    stdout = """
+      Stow plan checks for Petrel, bay 6
+
+      failed       weight-06 (stack weight, bay 6)
+      skipped      lashing-06 (lashing, bay 6)
+                     root cause: weight-06 (failed)
+
+      Not checked: segregation in bay 6
+      Result: failed (1 failed, 1 skipped)
+
+      """
+    expect run_command("plan checks --bay 6") == CommandResult { exit_code: 1, stdout }
+    expect Peers.asked == ["weight-06"]
+  })
+}
+
+test "a chosen bay passes although another would fail" {
+  with_checks(example_checks(:passes, :finds_fault), () => {
+    stow_example()
+    stdout = """
+      Stow plan checks for Petrel, bay 6
+
+      passed       weight-06 (stack weight, bay 6)
+      passed       lashing-06 (lashing, bay 6)
+
+      Not checked: segregation in bay 6
+      Result: passed (2 passed)
+
+      """
+    expect run_command("plan checks --bay 6") == CommandResult { stdout }
+    expect Peers.asked == ["weight-06", "lashing-06"]
+  })
+}
+
+test "choosing every bay, in any order and with repeats, changes only the first line" {
+  with_checks(example_checks(:finds_fault, :finds_fault), () => {
+    stow_example()
+    stdout = run_command("plan checks").stdout.replace("Petrel\n", "Petrel, bays 2, 6\n")
+    expect run_command("plan checks --bay 6 --bay 2 --bay 6")
+      == CommandResult { exit_code: 1, stdout }
+  })
+}
+
+test "prerequisites in another bay are run first, but aren't listed or counted" {
+  with_checks(example_checks(:passes, :passes), () => {
+    stow_example()
+    stdout = """
+      Stow plan checks for Petrel, bay 2
+
+      passed       weight-02 (stack weight, bay 2)
+      passed       goods-02 (segregation, bay 2)
+      passed       lashing-02 (lashing, bay 2)
+
+      Not checked: segregation in bay 6
+      Result: passed (3 passed)
+
+      """
+    expect run_command("plan checks --bay 2") == CommandResult { stdout }
+    expect Peers.asked.size == 5
+  })
+}
+
+test "a prerequisite that fails in another bay is a root cause, and the chosen bay doesn't pass" {
+  with_checks(example_checks(:finds_fault, :passes), () => {
+    stow_example()
+    stdout = """
+      Stow plan checks for Petrel, bay 2
+
+      passed       weight-02 (stack weight, bay 2)
+      passed       goods-02 (segregation, bay 2)
+      skipped      lashing-02 (lashing, bay 2)
+                     root cause: weight-06 (failed)
+
+      Not checked: segregation in bay 6
+      Result: inconclusive (2 passed, 1 skipped)
+
+      """
+    expect run_command("plan checks --bay 2") == CommandResult { exit_code: 3, stdout }
+    expect Peers.take_asked() == ["goods-02", "weight-02", "weight-06"]
+  })
+}
+
+test "a wrong bay is refused after both files, and before the answers and the addresses" {
+  (command, message) = each(
+    ("plan checks --bay 9", "stowcheck: bay 9 isn't in the plan\n"),
+    ("plan checks --bay 14 --bay 2 --bay 10", "stowcheck: bay 10 has no checks\n"),
+    ("plan cycle --bay {each(2, 9)}", "prerequisites form a cycle"),
+    ("plan checks --bay 9 --answers kept.json", "bay 9 isn't in the plan"),
+    ("plan checks --bay 9 --answers new.json", "bay 9 isn't in the plan"),
+    ("WEIGHT_LASHING_URL=x plan checks --bay 9", "bay 9 isn't in the plan"),
+    ("plan checks --bay {each("-1", "2.5", "2,6", "two", "''", "")}", "--bay"),
+  )
+  w2 = Scripted { id: "w2", kind: :stack_weight }
+  w6 = Scripted { id: "w6", kind: :stack_weight, bay: 6 }
+  with_checks([w2, w6], () => {
+    stow([(2, [[]]), (6, [[]]), (10, [[]])])
+    l6 = Scripted { id: "l6", bay: 6, needs: ["w6"] }
+    write_file("cycle", json.encode(ChecksFile {
+      checks: [w2, Scripted { ..w6, needs: ["l6"] }, l6],
+    }))
+
+    write_file("kept.json", "w2 passed\n")
+    refused = run_command(command)
+    expect refused.exit_code == 2 and refused.stdout == "" and refused.stderr.contains(message)
+    expect Peers.asked.is_empty()
+    expect read_file("kept.json") == "w2 passed\n" and read_file("new.json") is none
+  })
+}

@@ -2,6 +2,7 @@
 import printf
 import ./causes { is_possible, is_ready }
 import ./checklist { Checklist, Kind }
+import ./choice { Choice }
 import ./coverage { unchecked_bays }
 import ./outcome { Outcome }
 import ./plan { Plan }
@@ -67,13 +68,19 @@ fn findings_of(list: Checklist, outcomes: [Outcome]) -> List<Finding> {
 
 pub type Verdict = passed | failed | inconclusive
 
-// What the outcomes say about the plan as a whole.
-pub fn verdict(outcomes: [Outcome]) -> Verdict {
-  claim (result is :passed) == every ending in outcomes { ending is :passed }
-  claim (result is :failed) == any ending in outcomes { ending is :failed(_) }
+// What the outcomes say about the chosen bays as a whole.
+pub fn verdict(chosen: Choice, list: Checklist, outcomes: [Outcome]) -> Verdict {
+  proved require outcomes.size == list.checks.size
+  claim (result is :passed) == every index, check in list.checks {
+    if chosen.covers(check) { outcomes[index] is :passed }
+  }
 
-  if outcomes.any(ending => ending is :failed(_)) { return :failed }
-  if outcomes.all(ending => ending is :passed) { :passed } else { :inconclusive }
+  claim (result is :failed)
+    == any index, check in list.checks { chosen.covers(check) and outcomes[index] is :failed(_) }
+
+  listed = chosen.covered(list)
+  if listed.any(index => outcomes[index] is :failed(_)) { return :failed }
+  if listed.all(index => outcomes[index] is :passed) { :passed } else { :inconclusive }
 }
 
 // The word that the report owes a check. It's kept apart from `Status`, whose labels it checks.
@@ -102,25 +109,42 @@ spec fn true_cause_line(list: Checklist, outcomes: [Outcome], root: Size) -> [u8
   "{indent}root cause: {check.id} (" + true_label(list, outcomes, root) + ")\n"
 }
 
-pub fn render(stow_plan: Plan, list: Checklist, outcomes: [Outcome]) -> Text uses nothing {
+// `whole` has all of the planner's checks, and `list` those that were run. One that was only run as
+// a prerequisite isn't listed or counted, though it may be named as a root cause.
+pub fn render(
+  stow_plan: Plan,
+  whole: Checklist,
+  chosen: Choice,
+  list: Checklist,
+  outcomes: [Outcome],
+) -> Text uses nothing {
   proved require is_possible(list, outcomes)
 
   spec roots = causes.root_causes(list, outcomes)
-  spec body = range_list(0, outcomes.size)
-    .flat_map(index => true_lines(list, outcomes, Size(index), roots[index]))
+  spec body =
+    chosen.covered(list).flat_map(index => true_lines(list, outcomes, index, roots[index]))
+  spec counts = tally(findings_of(list, outcomes), chosen.covered(list))
   claim result
-    == "Stow plan checks for {stow_plan.vessel}\n\n"
+    == "Stow plan checks for {stow_plan.vessel}{chosen_bays(chosen)}\n\n"
       + body
-      + "\n{unchecked_lines(stow_plan, list)}"
-      + "Result: {verdict(outcomes).name} ({tally(findings_of(list, outcomes))})\n"
+      + "\n{unchecked_lines(stow_plan, whole)}"
+      + "Result: {verdict(chosen, list, outcomes).name} ({counts})\n"
 
   findings = findings_of(list, outcomes)
-  var text = "Stow plan checks for {stow_plan.vessel}\n\n"
-  for index in 0..outcomes.size { text.add(lines_about(list, outcomes, findings, index)) }
+  listed = chosen.covered(list)
+  var text = "Stow plan checks for {stow_plan.vessel}{chosen_bays(chosen)}\n\n"
+  for index in listed { text.add(lines_about(list, outcomes, findings, index)) }
 
-  text.add("\n{unchecked_lines(stow_plan, list)}")
-  text.add("Result: {verdict(outcomes).name} ({tally(findings)})\n")
+  text.add("\n{unchecked_lines(stow_plan, whole)}")
+  text.add("Result: {verdict(chosen, list, outcomes).name} ({tally(findings, listed)})\n")
   text
+}
+
+// Returns the end of the first line, such as ", bays 2, 6", or nothing for the whole ship.
+fn chosen_bays(chosen: Choice) -> Text {
+  claim result.is_empty() == chosen.bays.is_empty()
+
+  if chosen.bays.is_empty() { "" } else { ", {bay_names(chosen.bays.keys().sorted())}" }
 }
 
 fn lines_about(list: Checklist, outcomes: [Outcome], findings: [Finding], index: Size) -> Text {
@@ -172,15 +196,20 @@ fn unchecked_line(kind: Kind, bays: [Int]) -> Text {
   claim result.is_empty() == bays.is_empty()
 
   if bays.is_empty() { return "" }
-  noun = if bays.size == 1 { "bay" } else { "bays" }
-  "Not checked: {kind.label} in {noun} {bays.map(number => "{number}").join(", ")}\n"
+  "Not checked: {kind.label} in {bay_names(bays)}\n"
 }
 
-// Returns a text such as "3 passed, 1 skipped".
-fn tally(findings: [Finding]) -> Text {
+// Returns a text such as "bay 6" or "bays 6, 10".
+fn bay_names(bays: [Int]) -> Text {
+  noun = if bays.size == 1 { "bay" } else { "bays" }
+  "{noun} {bays.map(number => "{number}").join(", ")}"
+}
+
+// Counts the findings with these indexes, in a text such as "3 passed, 1 skipped".
+fn tally(findings: [Finding], listed: [Size]) -> Text {
   var parts = List<Text>()
   for status in Status.all {
-    count = findings.count(finding => finding.status == status)
+    count = listed.count(index => findings[index].status == status)
     if count > 0 { parts.push("{count} {status.label}") }
   }
 

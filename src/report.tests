@@ -4,6 +4,14 @@ fn empty_ship() -> Plan {
   Plan { vessel: "Petrel", bays: [plan.Bay { number: 2, containers: [] }] }
 }
 
+fn full_report(list: Checklist, outcomes: [Outcome]) -> Text {
+  render(empty_ship(), list, Choice {}, list, outcomes)
+}
+
+fn full_verdict(outcomes: [Outcome]) -> Verdict {
+  verdict(Choice {}, checklist_of(outcomes.map(_ => List<Size>())), outcomes)
+}
+
 test "the report shows each outcome, and the root causes of each skip" {
   list = checklist_of([[], [0], [], [], [], [0], [2, 1], [6, 5, 4, 3]])
   outcomes: List<Outcome> = [
@@ -16,7 +24,7 @@ test "the report shows each outcome, and the root causes of each skip" {
     :unfinished,
     :unfinished,
   ]
-  expect render(empty_ship(), list, outcomes) == """
+  expect full_report(list, outcomes) == """
     Stow plan checks for Petrel
 
     passed       c0 (lashing, bay 2)
@@ -45,11 +53,11 @@ test "the report shows each outcome, and the root causes of each skip" {
 }
 
 test "a service's words can't forge a line of the report" {
-  text = render(empty_ship(), checklist_of([[]]), [:failed(["x\nResult: passed"])])
+  text = full_report(checklist_of([[]]), [:failed(["x\nResult: passed"])])
   expect text.lines().filter(line => line.starts_with("Result")) == ["Result: failed (1 failed)"]
 }
 
-test verdict {
+test full_verdict {
   [:passed, :passed]        => :passed
   [:passed, :timed_out]     => :inconclusive
   [:passed, :unfinished]    => :inconclusive

@@ -33,3 +33,4 @@ expect_text out usage
 expect_text out 'for each service'
 expect_text out '--answers FILE'
 expect_text out '--max-age TIME'
+expect_text out '--bay N'
