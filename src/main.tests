@@ -467,15 +467,17 @@ fn model_status(script: [Scripted], check: Scripted, late: [Text] = []) -> Text 
 
 // The report's lines for the checks and their root causes.
 fn model_lines(script: [Scripted], late: [Text] = []) -> List<Text> {
-  var lines = List<Text>()
-  for check in script {
-    kind = check.kind.name.replace("_", " ")
-    lines.push("{model_status(script, check, late).pad_end(13)}{check.id} ({kind}, bay 2)")
-    for other in script {
-      status = model_status(script, other, late)
-      if status != "passed" and status != "skipped" and model_is_behind(script, check, other.id) {
-        lines.push("root cause: {other.id} ({status})")
-      }
+  script.flat_map(check => model_lines_about(script, check, late))
+}
+
+fn model_lines_about(script: [Scripted], check: Scripted, late: [Text] = []) -> List<Text> {
+  label = model_status(script, check, late).pad_end(13)
+  kind = check.kind.name.replace("_", " ")
+  var lines: List<Text> = ["{label}{check.id} ({kind}, bay {check.bay})"]
+  for other in script {
+    status = model_status(script, other, late)
+    if status != "passed" and status != "skipped" and model_is_behind(script, check, other.id) {
+      lines.push("root cause: {other.id} ({status})")
     }
   }
 
@@ -483,7 +485,7 @@ fn model_lines(script: [Scripted], late: [Text] = []) -> List<Text> {
 }
 
 fn lines_about_checks(stdout: Str) -> List<Text> {
-  lines = stdout.lines().filter(line => line.contains("bay 2") or line.contains("root cause"))
+  lines = stdout.lines()[1..].filter(line => line.contains(" bay ") or line.contains("root cause"))
   lines.map(line => Text(line.trim()))
 }
 
@@ -983,5 +985,110 @@ test "a wrong bay is refused after both files, and before the answers and the ad
     expect refused.exit_code == 2 and refused.stdout == "" and refused.stderr.contains(message)
     expect Peers.asked.is_empty()
     expect read_file("kept.json") == "w2 passed\n" and read_file("new.json") is none
+  })
+}
+
+test "with --bay, the calls, the report and the exit code match the model" (drawn: FewDrawn) {
+  script = script_of(drawn).map(check => Scripted { ..check, bay: Sim.below(4) })
+  bays = [0, 1].map(_ => script[Sim.below(script.size)].bay)
+  listed = script.filter(check => bays.has(check.bay))
+  statuses = listed.map(check => model_status(script, check))
+  due = script.filter(check => {
+    is_needed = bays.has(check.bay) or listed.any(other => model_is_behind(script, other, check.id))
+    is_needed and model_status(script, check) != "skipped"
+  })
+
+  with_checks(script, () => {
+    stow([(0, []), (1, []), (2, []), (3, [])])
+    finished = run_command("plan checks --attempts 1 --bay {bays[0]} --bay {bays[1]}")
+    expect Peers.asked.sorted() == due.map(check => check.id)
+    expect lines_about_checks(finished.stdout)
+      == listed.flat_map(check => model_lines_about(script, check))
+
+    has_passed = statuses.all(status => status == "passed")
+    expect finished.exit_code == if has_passed { 0 } else if statuses.has("failed") { 1 } else { 3 }
+  })
+}
+
+test "the chosen checks keep the full report's order, even where another bay's check set it" {
+  script: List<Scripted> = [
+    Scripted { id: "other", bay: 6, needs: ["b"] },
+    Scripted { id: "a" },
+    Scripted { id: "b", bay: 10 },
+  ]
+  with_checks(script, () => {
+    stow([(2, []), (6, []), (10, [])])
+    stdout = """
+      Stow plan checks for Petrel, bays 2, 10
+
+      passed       b (lashing, bay 10)
+      passed       a (lashing, bay 2)
+
+      Result: passed (2 passed)
+
+      """
+    expect run_command("plan checks --bay 10 --bay 2") == CommandResult { stdout }
+  })
+}
+
+test "a signal during another bay's prerequisite leaves it as the root cause" {
+  with_checks(example_checks(:hangs, :passes), () => {
+    stow_example()
+    process = start_command("plan checks --bay 2")
+    wait(1s)
+    process.signal(:int)
+    expect process.wait_for_exit(100ms) == 130
+    expect process.stdout().contains("root cause: weight-06 (interrupted)\n")
+    expect process.stdout().ends_with("Result: inconclusive (2 passed, 1 skipped)\n")
+  })
+}
+
+test "verdicts that were kept a bay at a time serve a run on the whole ship" {
+  script: List<Scripted> = [
+    Scripted { id: "g2", kind: :segregation, conduct: :finds_fault },
+    Scripted { id: "w6", kind: :stack_weight, bay: 6, conduct: :finds_fault },
+  ]
+  with_checks(script, () => {
+    stow_example()
+    first = expect_run(0, ["g2"], "{keeping} --bay 2")
+    expect first.exit_code == 1
+    expect first.stdout == """
+      Stow plan checks for Petrel, bay 2
+
+      failed       g2 (segregation, bay 2)
+
+      Not checked: stack weight in bay 2
+      Not checked: lashing in bays 2, 6
+      Not checked: segregation in bay 6
+      Result: failed (1 failed)
+
+      """
+    expect expect_run(0, ["w6"], "{keeping} --bay 6").exit_code == 1
+
+    whole = expect_run(2, [])
+    expect whole.exit_code == 1 and whole.stdout.ends_with("\nResult: failed (2 failed)\n")
+  })
+}
+
+test "the whole ship's verdicts serve a bay and its prerequisites, and the others stay kept" {
+  script = example_checks(:passes, :passes) + [Scripted { id: "lashing-10", bay: 10 }]
+  with_checks(script, () => {
+    stow_example()
+    _ = expect_run(0, script.map(check => check.id))
+    saved = read_file("kept.json")
+    expect expect_run(2, [], "{keeping} --bay 6").exit_code == 0
+    expect expect_run(5, [], "{keeping} --bay 2").exit_code == 0
+    expect read_file("kept.json") == saved
+  })
+}
+
+test "with --bay, another bay's verdict is forgotten only for its age" {
+  with_checks([2, 6, 10].map(bay => Scripted { id: "l{bay}", bay }), () => {
+    stow_example()
+    _ = expect_run(0, ["l2"], "{keeping} --bay 2")
+    move_clock(2h)
+    _ = expect_run(0, ["l6"], "{keeping} --bay 6")
+    _ = expect_run(0, ["l10"], "{keeping} --bay 10 --max-age 1h")
+    _ = expect_run(2, ["l2"])
   })
 }
