@@ -41,19 +41,47 @@ no such check. They don't change the result or the exit code.
 | `--attempts N` | 3 | How many times a check may be tried |
 | `--answers FILE` | | Where to keep verdicts between runs |
 | `--max-age TIME` | 24h | Kept verdicts that are at least this old are forgotten. It needs `--answers` |
+| `--bay N` | every bay | Check just this bay. It may be given several times |
 
 Stack weight and lashing share one N, and segregation has the other. Neither borrows from the other,
 so a service that hangs holds up only its own checks and those that need them.
 
 | Exit code | |
 |-|-|
-| 0 | Every check passed |
-| 1 | At least one check failed |
+| 0 | Every check that the report lists passed |
+| 1 | At least one of them failed |
 | 2 | A file, an option or an address is wrong, and no call was made |
-| 3 | No check failed, but some timed out or got no answer |
+| 3 | No listed check failed, but some timed out, got no answer or were skipped |
 | 4 | The report couldn't be written |
 
 At SIGINT, SIGTERM or SIGHUP it drops its calls, prints the report so far, and ends by that signal.
+
+## Checking some of the bays
+
+With `--bay N`, the report, its counts, the result and the exit code cover just that bay's checks.
+Give it once for each bay, in any order. The `Not checked:` lines are still for the whole ship.
+
+    python3 example/services.py tmp/main example/plan.json example/checks.json --bay 6
+
+That asks only about weight-06, and prints:
+
+    Stow plan checks for Petrel, bay 6
+
+    failed       weight-06 (stack weight, bay 6)
+                   row 1 weighs 87000 kg, over the limit of 80000 kg
+    skipped      lashing-06 (lashing, bay 6)
+                   root cause: weight-06 (failed)
+
+    Not checked: segregation in bay 6
+    Result: failed (1 failed, 1 skipped)
+
+A check still runs only after all of its prerequisites pass, so those in other bays are run too. They
+aren't listed or counted in the report, and one that doesn't pass shows only as a root cause. Here
+lashing-02 needs bay 6's checks, so `--bay 2` can't pass until they do. If weight-06 is all that
+fails, bay 2's result is `inconclusive`, and `--bay 6` shows what's wrong.
+
+Both files are still checked in full. A chosen bay that isn't in the plan, or has no checks, is
+refused with exit code 2.
 
 ## Checking again
 
@@ -76,7 +104,8 @@ only once its check's prerequisites have passed in this run, and takes none of `
 
 A verdict stays in FILE, used or not, until a run starts and finds it too old or dated in the future.
 Its age counts from when the service answered. **The program can't tell when a service's own rules
-change.** `--max-age 0s` starts afresh.
+change.** `--max-age 0s` starts afresh. None of this depends on `--bay`, so runs with and without it
+reuse each other's verdicts, and `--max-age` applies to every bay's.
 
 A missing or empty FILE has no verdicts. One that can't be read, is cut short or isn't an answers
 file is refused with exit code 2. FILE is saved when the calls end, even after a signal. If that

@@ -10,10 +10,11 @@ sys.dont_write_bytecode = True
 from real_calls import EXAMPLE, Unreliable, calls, expect_result, save, save_largest_ship, services, start
 
 
-def expect_counts(environment, plan, checks, kept, counts, exit_code, result):
+def expect_counts(environment, plan, checks, kept, counts, exit_code, result, *options):
     """Runs with --answers, and returns the report."""
     with open("log", "w") as log:
-        report = expect_result(start(environment, plan, checks, "--answers", kept, log=log), exit_code, result)
+        process = start(environment, plan, checks, "--answers", kept, *options, log=log)
+        report = expect_result(process, exit_code, result)
     logged = pathlib.Path("log").read_text()
     assert logged == f"stowcheck: {counts}\n", logged
     return report
@@ -69,6 +70,7 @@ def test_largest_ship(environment):
     assert first == second
 
 
-with services.serving(Unreliable) as served:
-    for test in [test_mending_a_plan, test_closed_log, test_largest_ship]:
-        test(served)
+if __name__ == "__main__":
+    with services.serving(Unreliable) as served:
+        for test in [test_mending_a_plan, test_closed_log, test_largest_ship]:
+            test(served)
