@@ -155,7 +155,10 @@ fn run(options: Options) -> report.Verdict {
   claim runner.run_checks.calls.size <= 1
 
   // The checks that are run are the ones that were read, narrowed to the bays that were chosen.
-  claim before Choice.new(numbers, _, _) { numbers == options.bays }
+  claim before Choice.new(numbers, read_plan, written) {
+    numbers == options.bays and plan.parse returned read_plan and checklist.parse returned written
+  }
+
   claim before runner.run_checks(_, run_plan, run_list, _, _) {
     plan.parse returned run_plan and any checklist.parse returned written {
       any Choice.new returned asked_for { run_list == asked_for.narrow(written) }
