@@ -4,7 +4,7 @@ import ./checklist { Checklist }
 import ./outcome { Outcome }
 
 // Whether `other` is a prerequisite of the check, or a prerequisite of one of those, and so on.
-spec fn depends_on(list: Checklist, index: Int, other: Int) -> Bool {
+pub spec fn depends_on(list: Checklist, index: Int, other: Int) -> Bool {
   decreases index
 
   0 <= index < list.checks.size

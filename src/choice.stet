@@ -1,5 +1,7 @@
 // The bays that a planner chose with --bay, and the checks that a run about them takes.
+import ./causes { depends_on, is_possible }
 import ./checklist { Check, Checklist }
+import ./outcome { Outcome }
 import ./plan { Plan }
 
 // If no bay is chosen, the run is about the whole ship.
@@ -189,4 +191,40 @@ fn Choice.needed(self, whole: Checklist) -> List<Bool> {
   }
 
   is_needed
+}
+
+// A check that was run and failed is either listed, or is a root cause of one that is.
+pub proof fn no_failure_is_hidden(
+  chosen: Choice,
+  whole: Checklist,
+  list: Checklist,
+  outcomes: List<Outcome>,
+  failure: Size,
+) {
+  require list == chosen.narrow(whole), is_possible(list, outcomes)
+  require outcomes.get(failure) is some(:failed(_))
+  claim if causes.root_causes(list, outcomes) returns roots {
+    any index, check in list.checks {
+      chosen.covers(check) and (index == failure or roots[index].has(failure))
+    }
+  }
+
+  leads_to_chosen(chosen, list, failure, failure)
+}
+
+// Going from a check to one that needs it, again and again, ends in a chosen bay.
+proof fn leads_to_chosen(chosen: Choice, list: Checklist, start: Size, reached: Size) {
+  require every index, check in list.checks {
+    chosen.covers(check) or any later in list.checks { later.needs.has(index) }
+  }
+
+  require reached < list.checks.size and (reached == start or depends_on(list, reached, start))
+  decreases list.checks.size - reached
+  claim any index, check in list.checks {
+    chosen.covers(check) and (index == start or depends_on(list, index, start))
+  }
+
+  if list.checks.find_where(later => later.needs.has(reached)) is some(next) {
+    leads_to_chosen(chosen, list, start, next)
+  }
 }
