@@ -169,7 +169,6 @@ fn Choice.needed(self, whole: Checklist) -> List<Bool> {
 
   // Prerequisites come first, so going backward reaches those at any distance.
   for index, check in reverse whole.checks {
-    invariant is_needed.size == whole.checks.size
     invariant every at, other in whole.checks {
       is_needed[at]
         == (@covers(other) or any later in index..is_needed.size {
@@ -180,7 +179,6 @@ fn Choice.needed(self, whole: Checklist) -> List<Bool> {
     if is_needed[index] {
       spec before = is_needed
       for done, need in check.needs {
-        invariant is_needed.size == before.size
         invariant every at, was_needed in before {
           is_needed[at] == (was_needed or check.needs[..done].has(at))
         }
