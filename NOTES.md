@@ -76,10 +76,9 @@
 - The plan and the checks are checked in full, then the chosen bays, the answers file and the
   addresses. A chosen bay is refused if it isn't in the plan or has no checks, and the lowest such
   bay is named. A negative `--bay` is a wrong option, and is refused before any file is read.
-- With `--bay`, the report's lines about checks, its counts, the result and the exit code cover just
-  the chosen bays. The `Not checked:` lines and each check's question are still for the whole ship.
-- The counts on standard error include the prerequisites in other bays, whose verdicts are kept and
-  reused like any others.
+- With `--bay`, segregation is still asked with the dangerous goods of the whole ship.
+- With `--bay`, the counts on standard error include the prerequisites in other bays, whose verdicts
+  are kept and reused like any others.
 - The answers file is empty only if it has no bytes. Its folder isn't made, so a missing one shows
   when saving fails.
 - A verdict's age is judged once, when the run starts. One that reaches `--max-age` during the run

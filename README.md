@@ -138,9 +138,14 @@ check's attempts. Every call counts toward `--attempts`, and has a connection of
 ## What's proved and what's tested
 
 Proved, for every input:
-- **The checks.** If the checks file is accepted, the list that's run has each of its checks once,
+- **The checks.** If the checks file is accepted, the full list has each of its checks once,
   with just the kind, bay and prerequisites that were written, and no others. The proof starts from
   the decoded JSON. That a sound file is accepted, and the order of the list, are only tested.
+- **The chosen bays** are accepted exactly when each is in the plan and has a check, and otherwise
+  the lowest wrong one is picked. The list that's run has each of their checks once, in the full
+  list's order, with all of its prerequisites at any distance, and nothing else. Without `--bay`,
+  it's the full list. A check in it that fails is either in a chosen bay, or is a root cause of one
+  that is. The words of a refusal, and of the bays in the report's first line, are only tested.
 - **The schedule** hands out a check only when all of its prerequisites are recorded as passed, and
   never twice. It never has more than `--parallel` checks running for a service, and hands one out
   whenever one is due and its own service has a free place. It's over exactly when every check whose
@@ -170,15 +175,16 @@ Proved, for every input:
 - **The root causes** of a check are exactly those behind it, at any distance, that didn't pass
   although their own prerequisites did. Each is listed once, in the checks' order.
 - **The unchecked bays** of a kind are exactly those that are due such a check and have none in the
-  list. Each is listed once, in rising order. A kind gets a line above `Result:` exactly when it has
-  any, in the order stack weight, lashing, segregation. What the line says is only tested.
-- **The report** depends only on the plan, the checks and their outcomes. Its text gives
-  each check the status of its outcome, or `skipped` exactly when a prerequisite didn't pass. A
+  full list. Each is listed once, in rising order. A kind gets a line above `Result:` exactly when
+  it has any, in the order stack weight, lashing, segregation. What the line says is only tested.
+- **The report** depends only on the plan, the checks, the chosen bays and the outcomes. It lists
+  each of the chosen bays' checks once, and no others, or every check without `--bay`. Its text
+  gives each the status of its outcome, or `skipped` exactly when a prerequisite didn't pass. A
   skipped check lists its root causes with their statuses, and has at least one. The lines of
   detail, the names of the kinds and the counts in the last line are only tested.
-- **The result** is a pass exactly when every check passed, and a failure exactly when one failed.
-  A run that writes its report and gets no signal exits with 0 or 1 in just those cases. The other
-  exit codes are only tested.
+- **The result** is a pass exactly when every listed check passed, and a failure exactly when one of
+  them failed. A run that writes its report and gets no signal exits with 0 or 1 in just those
+  cases. The other exit codes are only tested.
 
 The proofs are about calls that return, and take the claims of Stet's libraries as given.
 
@@ -187,5 +193,5 @@ for a check that's running, and the report is for the list and kept verdicts tha
 
 Also only tested: reading the plan, the options and their defaults, the 16 MiB limit on an answer,
 and all that follows a signal. The tests compare the whole command with a simple model, with and
-without a signal, and run it under simulated faults. Scripts, which need python3 and openssl, run
-the built program over real http and https, and on 24,000 containers and 20,000 checks.
+without a signal or `--bay`, and run it under simulated faults. Scripts, which need python3 and
+openssl, run the built program over real http and https, and on 24,000 containers and 20,000 checks.
