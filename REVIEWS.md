@@ -20,3 +20,38 @@ No false pass or wrong list of root causes was found. These bugs were, and are f
 Tried, and left for the owner to decide: NOTES.md's questions on unchecked bays, a hung service's
 share of `--parallel` and unreadable violations, and its lines on slow handshakes, open files and a
 signal during the report.
+
+## 2027-01-07
+Tried, on the built program, with `--answers` and `--bay` above all:
+- 900 random runs against a separate model, with the plan edited and reordered between runs that
+  shared an answers file. The statuses, root causes, calls, counts and exit codes all matched.
+- An answers file that's a link, a pipe, another input or an output, is replaced during the run,
+  can't be saved, or has dates from the year 1 to 9999; two runs at once; a kill, `nohup` and a
+  suspended run; and 140 signals at random moments.
+- Odd bays, names, addresses, verdicts, violations and `Retry-After`s, and a service that responds
+  before it has read the question.
+- 24,000 containers of dangerous goods (2 s), a chain of 20,000 checks (18 s, then 0.1 s), a million
+  kept verdicts (1 s), and 8 million prerequisites behind 400 failures (29 s, with `--bay`).
+
+**No bug was found.** These cases follow the written rules but could hurt a planner, so they're for
+the owner to decide, worst first. Each uses the example's plan.
+
+1. **A pass can come back after a newer failure.** With `--answers`, `w2` (bay 2) passes, and then
+   the service's rules change. While a slow `--bay 6` run is going, `--bay 2 --max-age 0s` finds that
+   `w2` now fails. The slow run saves last, so the next `--bay 2` reuses the old pass and exits with
+   0, with no warning. Likewise, a `--max-age 0s` run that's killed forgets nothing. Is "the last to
+   save wins" still right, now that planners may work on different bays at once?
+2. **Two runs on different bays lose one bay's verdicts.** `--bay 2` and `--bay 6` run at once with
+   one answers file, and the next full run says `1 reused, 1 asked`. The same rule allows that, but
+   NOTES.md's rule 17 reads as if it couldn't happen.
+3. **A failure can look like an outage.** A failure whose violation has a Latin-1 `°`, a raw tab or
+   `NaN` isn't JSON, so it's `no answer`, with exit code 3 and none of its violations. So is one
+   that's over 16 MiB. And if only another bay's prerequisite fails, `--bay` gives `inconclusive`
+   and 3, without the violation (NOTES.md's first question).
+
+Harmless: prerequisites that move ahead in the report come in the order of `needs`, and not of the
+file. So `final` (needs `b`, `a`), `a`, `b` are listed as `b`, `a`, `final`.
+
+Two slips were planted to see what the claims permit: ignoring all that the answers file holds, and
+reporting a check that timed out as `no answer`. Both pass `stet prove`, and the tests catch each.
+README.md called both rules proved.
