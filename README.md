@@ -129,6 +129,8 @@ safe to repeat. The answer has status 200, and is one of:
 
 A pass counts only if its `violations` is left out, null or an empty list. A failure counts whatever
 that holds. The texts in its list are shown, and anything else as `some violations can't be read`.
+But an answer that isn't valid JSON in UTF-8, or is over 16 MiB, is `no answer`, even if it says
+that the check failed.
 
 A timeout, a refused or broken connection, and the statuses 408, 429, 500, 502, 503 and 504 are
 logged on standard error and tried again. The wait starts at 0.5 s and doubles up to 8 s, less a
@@ -137,61 +139,60 @@ check's attempts. Every call counts toward `--attempts`, and has a connection of
 
 ## What's proved and what's tested
 
-Proved, for every input:
-- **The checks.** If the checks file is accepted, the full list has each of its checks once,
-  with just the kind, bay and prerequisites that were written, and no others. The proof starts from
-  the decoded JSON. That a sound file is accepted, and the order of the list, are only tested.
-- **The chosen bays** are accepted exactly when each is in the plan and has a check, and otherwise
-  the lowest wrong one is picked. The list that's run has each of their checks once, in the full
-  list's order, with all of its prerequisites at any distance, and nothing else. Without `--bay`,
-  it's the full list. A check in it that fails is either in a chosen bay, or is a root cause of one
-  that is. The words of a refusal, and of the bays in the report's first line, are only tested.
-- **The schedule** hands out a check only when all of its prerequisites are recorded as passed, and
-  never twice. It never has more than `--parallel` checks running for a service, and hands one out
-  whenever one is due and its own service has a free place. It's over exactly when every check whose
-  prerequisites passed has had its turn. Two schedules that are over, and got the same answers, have
-  the same outcomes, in whatever order those came. Which service a kind belongs to is only tested.
-- **Reuse.** A check with a kept verdict is never handed out, so it takes no place. It has that
-  verdict as its outcome exactly when all of its prerequisites have passed. If each kept verdict is
-  the one that a call gives, a finished schedule has the same outcomes as one that makes every call.
-- **The kept verdicts.** A run starts with exactly those in FILE that are younger than `--max-age`
-  and not dated in the future, and each check is offered the one under its question's digest. Before
-  the report, the run tries to save them all, with each new pass and failure. Only a call adds or
-  changes a verdict or its date. What's saved reads back the same. No file changes without
-  `--answers`, or in a run that's refused. Only tested: that two digests are equal just when the
-  questions are the same, that the date is when the service answered, which files are refused, that
-  a save is all or nothing, and the counts on standard error.
-- **A worker** asks once about the check that it was handed, and records what came of it under that
-  check. Nothing else uses the network. That there's a worker for every place, and that they wake up
-  and keep going until the schedule is over, are only tested.
-- **Asking about a check** gives a pass exactly when a 200 response came which, as it was decoded,
-  names that check, says that it passed and lists no violations. It gives a failure exactly when
-  such a response says that it failed, whatever its violations. Decoding, which violations are
-  shown, and what's sent where, are only tested.
+The proofs start from decoded JSON. Reading the plan, the checks and the answers file, and decoding
+a service's answer, are only tested. From there on, these are proved for every input:
+- **The checks.** If the checks file is accepted, each of its checks is taken once, with just the
+  kind, bay and prerequisites that were written, and none is added. That a sound file is accepted,
+  and the checks' order, are only tested.
+- **The chosen bays** are accepted exactly when each is in the plan and has a check. Otherwise the
+  lowest wrong one is refused. A run takes each of their checks once, in the full report's order,
+  with all of their prerequisites at any distance, and nothing else. Without `--bay`, it takes every
+  check. A prerequisite that fails in another bay is always a root cause of a chosen check.
+- **When a check starts.** It starts only after all of its prerequisites have passed, and never
+  twice. No service has more than `--parallel` checks running, and a ready check may start whenever
+  its own service has fewer. The work counts as finished exactly when every check whose prerequisites
+  passed has had its turn. Two finished runs that got the same answers have the same outcomes, in
+  whatever order those came. Only tested: which service a kind belongs to, and that the program does
+  start each check as soon as it may, and keeps going until the work is finished.
+- **What a service said.** What comes of a check's calls is recorded under that check, and nothing
+  else uses the network. A call gives a pass exactly when a whole 200 response names that check, says
+  that it passed and lists no violations. It gives a failure exactly when a whole 200 response names
+  that check and says that it failed. Which violations are shown, and what's sent where, are only
+  tested.
 - **The attempts.** The HTTP client is given at most `--attempts` calls for a check, each limited to
-  `--timeout`, and marked as not to be resent or to share a connection. If they run out, the check
-  has timed out exactly when one of them did. That the client obeys, which errors are tried again,
-  and the waits are only tested.
-- **The root causes** of a check are exactly those behind it, at any distance, that didn't pass
+  `--timeout`, and marked as not to be resent or to share a connection. A check is `timed out` only
+  if one of its attempts timed out. Only tested: that it's always `timed out` if they run out and
+  one did, that the client obeys, which errors are tried again, and the waits.
+- **Reusing a verdict.** A check with a kept verdict makes no call, and doesn't count toward
+  `--parallel`. That verdict is its outcome exactly when all of its prerequisites have passed. If
+  each kept verdict is the one that a call would give, a finished run has the same outcomes as one
+  that makes every call.
+- **Keeping verdicts.** Of the verdicts that were read, a run starts with exactly those that are
+  younger than `--max-age` and not dated in the future. Before the report, it tries to save them
+  all, with each new pass and failure, in a form that decodes to the same verdicts. Only a call adds
+  or changes a verdict or its date. No file changes without `--answers`, or in a run that's refused.
+  Only tested: that a verdict is reused just when the question is the same, that its date is when
+  the service answered, that a save is all or nothing, and the counts on standard error.
+- **The root causes** of a check are exactly the checks behind it, at any distance, that didn't pass
   although their own prerequisites did. Each is listed once, in the checks' order.
 - **The unchecked bays** of a kind are exactly those that are due such a check and have none in the
-  full list. Each is listed once, in rising order. A kind gets a line above `Result:` exactly when
+  checks file. Each is listed once, in rising order. A kind gets a line above `Result:` exactly when
   it has any, in the order stack weight, lashing, segregation. What the line says is only tested.
 - **The report** depends only on the plan, the checks, the chosen bays and the outcomes. It lists
-  each of the chosen bays' checks once, and no others, or every check without `--bay`. Its text
-  gives each the status of its outcome, or `skipped` exactly when a prerequisite didn't pass. A
-  skipped check lists its root causes with their statuses, and has at least one. The lines of
-  detail, the names of the kinds and the counts in the last line are only tested.
+  each of the chosen bays' checks once, and no others, or every check without `--bay`. Each has the
+  status of its outcome, or `skipped` exactly when a prerequisite didn't pass. A skipped check lists
+  its root causes with their statuses, and has at least one. The bays in the first line, the lines
+  of detail, the names of the kinds and the counts in the last line are only tested.
 - **The result** is a pass exactly when every listed check passed, and a failure exactly when one of
   them failed. A run that writes its report and gets no signal exits with 0 or 1 in just those
   cases. The other exit codes are only tested.
 
-The proofs are about calls that return, and take the claims of Stet's libraries as given.
+The proofs don't rule out a crash or a hang, and they take the claims of Stet's libraries as given.
 
-Checked on every run: each check follows its prerequisites in the list, an outcome is recorded only
-for a check that's running, and the report is for the list and kept verdicts that were scheduled.
+Checked on every run: each check is listed after its prerequisites, an outcome is recorded only for
+a check that's running, and the report is for the checks and kept verdicts that the run began with.
 
-Also only tested: reading the plan, the options and their defaults, the 16 MiB limit on an answer,
-and all that follows a signal. The tests compare the whole command with a simple model, with and
-without a signal or `--bay`, and run it under simulated faults. Scripts, which need python3 and
+Also only tested: the options and their defaults, the words of a refusal, the 16 MiB limit on an
+answer, and all that follows a signal. The tests compare the whole command with a simple model, with
+and without a signal or `--bay`, and run it under simulated faults. Scripts, which need python3 and
 openssl, run the built program over real http and https, and on 24,000 containers and 20,000 checks.
