@@ -55,3 +55,52 @@ file. So `final` (needs `b`, `a`), `a`, `b` are listed as `b`, `a`, `final`.
 Two slips were planted to see what the claims permit: ignoring all that the answers file holds, and
 reporting a check that timed out as `no answer`. Both pass `stet prove`, and the tests catch each.
 README.md called both rules proved.
+
+## 2027-01-07, a second review
+Tried, on the built program, where the reviews above hadn't looked:
+- With `--timeout 5m`, a service that's silent for 130 s before reading, before answering, in its
+  headers or in its body, or that sends heartbeats or 102s, over http and https. A slow connect, a
+  plan from a slow pipe, and a report that's left unread for 200 s.
+- TLS 1.2, client certificates, a wrong name, IPv6, a killed TLS helper, and 256 hung handshakes at
+  one service while the other works. No message showed an address's key.
+- Ctrl-C, Ctrl-S and a hangup on a real terminal, signals to the process group, and signals while
+  many questions are being prepared.
+- Odd extra fields and verdicts in an answer, every Unicode code point in a kept violation, odd
+  numbers and repeated fields in both files, extreme times, a save that runs out of room, and
+  100,000 checks (27 s).
+
+No false pass or wrong list of root causes was found. **There's one bug, and its harm is small.**
+
+### New calls are made after a signal
+- **Input:** The plan has 50 bays of 480 containers, each with `"hazard_classes": ["3"]`. The checks
+  are `gate` (lashing) and one segregation check for each bay, which needs `gate`. Both services
+  pass everything at once, and the dangerous goods one notes when each call comes. Run with
+  `--parallel 64`, and send SIGINT 20 ms after `gate` is answered.
+- **The right answer:** No more calls. NOTES.md's rule 6 says "After an interrupt no new call is
+  made", and README.md says that it drops its calls.
+- **What the program did:** It opened 47 new connections in the 0.2 s after the signal, and then
+  sent 15 to 24 whole questions, in each of three runs. The report's checks were `interrupted`.
+
+It grows with `--parallel` and the dangerous goods. The last two rows have five checks for each bay,
+and the signal comes after 100 ms. In the first two it comes after 2 ms.
+
+| Containers of dangerous goods | `--parallel` | After the signal |
+|-|-|-|
+| 1,200 of 24,000 | 8 | 4 or 5 questions, within 3 ms |
+| 1,200 of 24,000 | 64 | 47 to 49 questions, within 25 ms |
+| 24,000 | 256 | About 226 connections, and then over 100 questions, up to 1 s later |
+| 200,000, which no real ship has | 256 | It ends after 5 s with no report, and saves no answers |
+
+### For the owner to decide
+1. **A check can time out because the program itself was busy.** Take that plan, with 250
+   segregation checks and `--parallel 256 --timeout 500ms --attempts 1`. About 160 are `timed out`,
+   with `no response in time`, although over 100 of their questions never reached the service. With
+   `--parallel 8`, or the default timeout, all pass. Likewise, if the terminal is paused by Ctrl-S,
+   one line on standard error stops all calls, and https calls to a healthy service then time out.
+   There, a second attempt passed them.
+2. **A pass with a misspelled `violations` counts.** `{"check": "a", "verdict": "passed",
+   "violation": "too heavy"}` passes, as does one with `Violations`. An answer's unknown fields are
+   ignored, which neither README.md nor NOTES.md says.
+
+Harmless: a weight of `24000.0` is refused, with a clear message. If the terminal is closed, the run
+saves its answers and exits with 4, rather than by SIGHUP.
