@@ -845,7 +845,70 @@ test "a run that's killed leaves the old answers or the new ones, whole" {
   })
 }
 
-test "two runs that share the file leave the answers of one of them, whole" {
+// ## Runs that share the file
+
+fn two_bays(w2: Conduct = :passes, w2_ms: Int = 0, w6_ms: Int = 0) -> List<Scripted> {
+  [
+    Scripted { id: "w2", kind: :stack_weight, conduct: w2, delay_ms: w2_ms },
+    Scripted { id: "w6", kind: :stack_weight, bay: 6, delay_ms: w6_ms },
+  ]
+}
+
+fn with_two_bays(scene: fn()) {
+  with_checks(two_bays(), () => {
+    stow_example()
+    scene()
+  })
+}
+
+// Starts a run whose call about w6 is held for 5 s, and returns once its calls have come.
+fn start_slow(command: Str, asked: List<Text> = ["w6"]) -> scenarios.HostProcess {
+  Peers.follow(two_bays(w6_ms: 5_000))
+  slow = start_command(command)
+  wait(1s)
+  expect Peers.take_asked() == asked
+  slow
+}
+
+test "a slower run doesn't put back a pass that another has replaced or forgotten" {
+  conduct = each(Conduct.finds_fault, :refuses)
+  with_two_bays(() => {
+    expect expect_run(0, ["w2"], "{keeping} --bay 2").exit_code == 0
+    slow = start_slow("{keeping} --bay 6")
+    Peers.follow(two_bays(conduct))
+    afresh = expect_run(0, ["w2"], "{keeping} --bay 2 --max-age 0s")
+    expect slow.wait_for_exit(1m) == 0
+
+    Peers.follow(two_bays(:finds_fault))
+    if conduct is :finds_fault {
+      expect afresh.exit_code == 1 and expect_run(1, [], "{keeping} --bay 2").exit_code == 1
+    } else {
+      expect afresh.exit_code == 3 and expect_run(0, ["w2"], "{keeping} --bay 2").exit_code == 1
+    }
+  })
+}
+
+test "two runs on different bays keep both bays' verdicts" {
+  with_two_bays(() => {
+    slow = start_slow("{keeping} --bay 6 {each("", "--max-age 0s")}")
+    _ = expect_run(0, ["w2"], "{keeping} --bay 2")
+    expect slow.wait_for_exit(1m) == 0
+    _ = expect_run(2, [])
+  })
+}
+
+test "the later verdict stays, although a slower run reports its own earlier one" {
+  with_two_bays(() => {
+    slow = start_slow(keeping, ["w2", "w6"])
+    Peers.follow(two_bays(:finds_fault))
+    expect expect_run(0, ["w2"], "{keeping} --bay 2").exit_code == 1
+    expect slow.wait_for_exit(1m) == 0 and slow.stdout().ends_with("Result: passed (2 passed)\n")
+    expect slow.stderr() == "stowcheck: 0 reused, 2 asked\n"
+    expect expect_run(2, []).stdout.ends_with("Result: failed (1 passed, 1 failed)\n")
+  })
+}
+
+test "runs that save at the same moment lose nothing" {
   script = ["a", "b", "c"].map(id => Scripted { id, delay_ms: 100 })
   with_checks(script, () => {
     write_file("one", json.encode(ChecksFile { checks: script[..1] }))
@@ -856,8 +919,31 @@ test "two runs that share the file leave the answers of one of them, whole" {
     }
 
     _ = Peers.take_asked()
-    expect run_command(keeping).exit_code == 0
-    expect Peers.take_asked() is ["a"] | ["b", "c"]
+    expect expect_run(3, []).exit_code == 0
+  })
+}
+
+test "a file that's spoiled during a run is left alone" {
+  with_two_bays(() => {
+    slow = start_slow("{keeping} --bay 6")
+    write_file("kept.json", "w2 passed\n")
+    expect slow.wait_for_exit(1m) == 0 and slow.stdout().ends_with("Result: passed (1 passed)\n")
+    expect slow.stderr() == """
+      stowcheck: can't save the answers: the file is cut short, or isn't an answers file
+      stowcheck: 0 reused, 1 asked
+
+      """
+    expect read_file("kept.json") == "w2 passed\n"
+  })
+}
+
+test "a file that's removed or emptied during a run gets just that run's new verdicts" {
+  with_two_bays(() => {
+    _ = expect_run(0, ["w2"], "{keeping} --bay 2")
+    slow = start_slow(keeping)
+    if each(false, true) { scenarios.remove_file("kept.json") } else { write_file("kept.json", "") }
+    expect slow.wait_for_exit(1m) == 0 and slow.stderr() == "stowcheck: 1 reused, 1 asked\n"
+    _ = expect_run(1, ["w2"])
   })
 }
 
