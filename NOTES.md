@@ -35,6 +35,10 @@
 16. The report lists each of the chosen bays' checks, once.
 17. Choosing bays never drops another bay's verdict from the answers file.
 18. Without `--bay`, every check is run, listed and counted.
+19. Whatever order runs save in, a verdict in the file is never replaced by an older one, nor lost
+    except for its date.
+20. A verdict that one run has forgotten is never put back by another that only read it.
+21. No run waits for another's calls.
 
 ## Other rules
 - The report follows the order of the checks file, except that a prerequisite moves ahead of the
@@ -80,9 +84,13 @@
 - With `--bay`, the counts on standard error include the prerequisites in other bays, whose verdicts
   are kept and reused like any others.
 - The answers file is empty only if it has no bytes. Its folder isn't made, so a missing one shows
-  when saving fails.
-- A verdict's age is judged once, when the run starts. One that reaches `--max-age` during the run
-  is still reused.
+  when saving fails. Saving also fails if it's a pipe or a device, such as /dev/null.
+- Whether a verdict is young enough to reuse is judged once, when the answers file has been read.
+  One that reaches `--max-age` later in the run is still reused. What a save drops for its age is
+  judged as of the program's start, however long the files took to read.
+- Of two failures with the same date, the one that was saved first stays.
+- Saves take turns, by a lock on a hidden file beside the answers file. A run that's suspended in the
+  middle of its save holds up the others' saves until it goes on or ends.
 - Lines of detail are kept as they came. So if a service quotes its own key in a violation, the
   answers file shows it, as the report does. The program itself writes no address there.
 - A hazard class that's listed twice makes another question than one that's listed once.

@@ -102,15 +102,24 @@ service's address are all the same. For segregation, so must the dangerous goods
 be. The order of things in the files doesn't matter, nor do a check's `needs`. A kept verdict counts
 only once its check's prerequisites have passed in this run, and takes none of `--parallel`'s places.
 
-A verdict stays in FILE, used or not, until a run starts and finds it too old or dated in the future.
-Its age counts from when the service answered. **The program can't tell when a service's own rules
-change.** `--max-age 0s` starts afresh. None of this depends on `--bay`, so runs with and without it
-reuse each other's verdicts, and `--max-age` applies to every bay's.
+A verdict stays in FILE, used or not, until a later one replaces it, or a run starts and finds it too
+old or dated in the future. Its age counts from when the service answered. **The program can't tell
+when a service's own rules change.** `--max-age 0s` starts afresh. None of this depends on `--bay`,
+so runs with and without it reuse each other's verdicts, and `--max-age` applies to every bay's.
 
 A missing or empty FILE has no verdicts. One that can't be read, is cut short or isn't an answers
 file is refused with exit code 2. FILE is saved when the calls end, even after a signal. If that
-fails, the run says so, and its report and exit code stay the same. If two runs share FILE, the last
-to save wins. Each question is saved as a SHA-256 digest, so FILE doesn't show an address or its key.
+fails, the run says so, and its report and exit code stay the same. Each question is saved as a
+SHA-256 digest, so FILE doesn't show an address or its key.
+
+Several runs may share FILE at once, and none waits for another's calls:
+- A run adds the verdicts from its own calls to FILE as it is when it saves. It never puts back one
+  that it only read. Runs that save at the same moment lose nothing.
+- Of two verdicts on one question, the one given later stays. At a tie, a failure beats a pass.
+- A run drops what was too old when it started, or what it then found dated in the future. It never
+  drops for age a verdict that was given after it started.
+- If by then FILE can't be read, or isn't an answers file, it's left alone and saving fails.
+- A run's report and counts come from what it read at its start, and from its own calls.
 
 ## The services
 
@@ -168,11 +177,17 @@ a service's answer, are only tested. From there on, these are proved for every i
   each kept verdict is the one that a call would give, a finished run has the same outcomes as one
   that makes every call.
 - **Keeping verdicts.** Of the verdicts that were read, a run starts with exactly those that are
-  younger than `--max-age` and not dated in the future. Before the report, it tries to save them
-  all, with each new pass and failure, in a form that decodes to the same verdicts. Only a call adds
-  or changes a verdict or its date. No file changes without `--answers`, or in a run that's refused.
-  Only tested: that a verdict is reused just when the question is the same, that its date is when
-  the service answered, that a save is all or nothing, and the counts on standard error.
+  younger than `--max-age` and not dated in the future. Before the report, it tries to save each
+  pass and failure from its own calls, and no others. No file changes without `--answers`, or in a
+  run that's refused. Only tested: that a verdict is reused just when the question is the same, that
+  its date is when the service answered, and the counts on standard error.
+- **Sharing the file.** A save works out the new contents from the old, in a form that decodes to the
+  same verdicts. A verdict that was there is lost only if it was too old at the run's start, was
+  found dated in the future, or gives way to a later one, or to a failure at a tie. Those that were
+  too old or found in the future don't stay. The run's own are added unless one that's there is to
+  stay by the same rule, and nothing else is added. Only tested: that the old contents are the file's
+  at that moment and the new are what's written, that saves take turns and are all or nothing, and
+  that the start is read from the clock before any file.
 - **The root causes** of a check are exactly the checks behind it, at any distance, that didn't pass
   although their own prerequisites did. Each is listed once, in the checks' order.
 - **The unchecked bays** of a kind are exactly those that are due such a check and have none in the

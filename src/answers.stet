@@ -131,3 +131,113 @@ pub fn Answers.keep_all(edit self, questions: [Fingerprint], results: Results) {
     if results.ended_at[index] is some(time) { @keep(question, results.outcomes[index], time) }
   }
 }
+
+// Whether these are all of the answers in `whole` that are dated after `now`, and no others.
+pub spec fn Answers.is_future_part_of(self, whole: Answers, now: Moment) -> Bool {
+  every question: Fingerprint {
+    if whole.by_question.get(question) is some(answer) and answer.given_at > now {
+      @by_question.get(question) == answer
+    } else {
+      not @by_question.has(question)
+    }
+  }
+}
+
+pub fn Answers.dated_after(self, now: Moment) -> Answers {
+  claim result.is_future_part_of(self, now)
+
+  var later = Answers()
+  for question, answer in @by_question {
+    if answer.given_at > now { later.by_question[question] = answer }
+  }
+
+  later
+}
+
+// What a run drops from the file when it saves. `postdated` has what it found dated in the future,
+// since dates alone can't tell those from the verdicts that other runs have been given since.
+pub data Expiry { started_at: Moment, max_age: Duration, postdated: Answers }
+
+fn Expiry.drops(self, question: Fingerprint, answer: Answer) -> Bool {
+  claim if @postdated.by_question.get(question) == answer {
+    result
+  } else if answer.given_at <= @started_at {
+    result == not answer.is_fresh(@started_at, @max_age)
+  } else {
+    // A verdict that was given after the run started is never dropped for its age.
+    not result or @max_age < 0s
+  }
+
+  @started_at - answer.given_at >= @max_age or @postdated.by_question.get(question) == answer
+}
+
+// Whether it was given later than the other, or is a failure that ties with a pass.
+fn Answer.beats(self, other: Answer) -> Bool {
+  claim if @given_at != other.given_at { result == (@given_at > other.given_at) }
+  claim if @given_at == other.given_at {
+    result == (@verdict is not :passed and other.verdict is :passed)
+  }
+
+  (@given_at, @verdict is :failed(_)) > (other.given_at, other.verdict is :failed(_))
+}
+
+// Whether this is what a run with these verdicts of its own may leave in place of `stored`.
+spec fn Answers.is_merge_of(self, stored: Answers, own: Answers, expiry: Expiry) -> Bool {
+  // A verdict in the file is lost only for its date, or to one that beats it.
+  every question: Fingerprint {
+    if stored.by_question.get(question) is some(answer) and not expiry.drops(question, answer) {
+      @by_question.get(question) is some(kept) and (kept == answer or kept.beats(answer))
+    }
+  }
+    // The run's own is left out only if it doesn't beat the one that stays.
+    and every question: Fingerprint {
+      if own.by_question.get(question) is some(answer) {
+        @by_question.get(question) is some(kept) and not answer.beats(kept)
+      }
+    }
+    // Nothing else gets in, and nothing that has expired stays.
+    and every question: Fingerprint {
+      if @by_question.get(question) is some(kept) {
+        own.by_question.get(question) == kept
+          or (stored.by_question.get(question) == kept and not expiry.drops(question, kept))
+      }
+    }
+}
+
+fn Answers.merge(edit self, own: Answers, expiry: Expiry) {
+  claim @is_merge_of(old self, own, expiry)
+
+  @by_question.retain((question, answer) => not expiry.drops(question, answer))
+  spec unexpired = @by_question
+  for question, answer in own.by_question {
+    invariant every other: Fingerprint {
+      if not _rest.has(other)
+          and own.by_question.get(other) is some(given)
+          and not (unexpired.get(other) is some(stored) and not given.beats(stored)) {
+        @by_question.get(other) == given
+      } else {
+        @by_question.get(other) == unexpired.get(other)
+      }
+    }
+
+    if @by_question.get(question) is some(stored) and not answer.beats(stored) { continue }
+    @by_question[question] = answer
+  }
+}
+
+// Returns what a run saves in place of a file with these contents.
+pub fn updated(source: [u8], own: Answers, expiry: Expiry) -> List<u8> {
+  claim before parse(given) { given == source }
+  claim succeeds == (parse returned _)
+  claim if succeeds {
+    any parse returned stored {
+      any Answers.encode(merged) returned _ {
+        json.spells(result, merged) and merged.is_merge_of(stored, own, expiry)
+      }
+    }
+  }
+
+  var stored = parse(source)
+  stored.merge(own, expiry)
+  stored.encode().into_bytes()
+}

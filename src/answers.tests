@@ -48,3 +48,46 @@ test "any other kind of file is refused" {
   )
   expect parse(source) fails json.Error { .. }
 }
+
+fn just(ending: Outcome, given_at: Moment) -> Answers {
+  var known = Answers()
+  known.keep("q", ending, given_at)
+  known
+}
+
+test "the later verdict stays, or the failure at a tie, whichever is saved first" {
+  pass = just(:passed, noon)
+  failure = just(:failed(["row 1"]), noon)
+  (loser, winner) = each(
+    (pass, failure),
+    (pass, just(:passed, noon + 1us)),
+    (pass, just(:failed([]), noon + 1us)),
+    (failure, just(:passed, noon + 1us)),
+  )
+  (first, second) = each((loser, winner), (winner, loser))
+  expiry = Expiry { started_at: noon - 1h, max_age: each(0s, 24h), postdated: Answers() }
+  expect parse(updated(updated("", first, expiry), second, expiry)) == winner
+}
+
+test "a save drops what was too old at the start, and nothing that was given after it" {
+  (age, max_age, is_kept) = each(
+    (24h - 1us, 24h, true),
+    (24h, 24h, false),
+    (0s, 0s, false),
+    (0s - 1us, 0s, true),
+    (1_000_000h, 2_000_000h, true),
+  )
+  expiry = Expiry { started_at: noon, max_age, postdated: Answers() }
+  saved = parse(updated(just(:passed, noon - age).encode(), Answers(), expiry))
+  expect (saved.recall("q") is not none) == is_kept
+}
+
+test "a verdict that was found dated in the future is dropped, but not one that replaced it" {
+  found = just(:passed, noon + 1h)
+  expiry = Expiry { started_at: noon, max_age: 24h, postdated: found.dated_after(noon) }
+  expect parse(updated(found.encode(), Answers(), expiry)) == Answers()
+
+  since = just(each(:passed, :failed([])), noon + 1s)
+  expect parse(updated(found.encode(), since, expiry)) == since
+  expect parse(updated(since.encode(), Answers(), expiry)) == since
+}

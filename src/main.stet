@@ -13,7 +13,7 @@ import sockets
 import system
 import tasks
 import web
-import ./answers { Answers }
+import ./answers { Answers, Expiry }
 import ./causes { is_possible }
 import ./checklist { Checklist }
 import ./choice { Choice }
@@ -31,6 +31,7 @@ const stop_grace = 5s
 const save_grace = 4s
 
 const default_max_age = 24h
+const not_answers: Literal = "the file is cut short, or isn't an answers file"
 
 type Timeout = Duration where it > 0s, "must be more than 0s"
 type MaxAge = Duration where it >= 0s, "can't be negative"
@@ -82,45 +83,71 @@ fn unusable(what: Str, problem: Str) -> Failure {
   :cannot_start("can't use the {what}: {system.unquoted_line(problem)}")
 }
 
-// Returns the kept verdicts that aren't too old.
-fn load_answers(options: Options) -> Answers {
+// Returns the kept verdicts that aren't too old, and what to drop from the file when saving.
+fn load_answers(options: Options, started_at: Moment) -> (Answers, Expiry) {
   claim if succeeds and options.answers is not none {
     any answers.parse returned stored {
       any Clock.now returned now {
-        result.is_fresh_part_of(stored, now, options.max_age else 24h)
+        result.0.is_fresh_part_of(stored, now, options.max_age else 24h)
+          and result.1.postdated.is_future_part_of(stored, now)
       }
     }
   }
 
-  file = options.answers else return Answers()
-  source = io.read(file.path()) catch io.Error { reason: :missing, .. } { [] }
+  claim if succeeds {
+    result.1.started_at == started_at and result.1.max_age == (options.max_age else 24h)
+  }
+
+  source: List<u8> = match options.answers {
+    some(file) => io.read(file.path()) catch io.Error { reason: :missing, .. } { [] }
+    none => []
+  }
+
   var known = answers.parse(source)
 
   // The clock is read last, or what another run has just saved might seem to be in the future.
-  known.forget_old(Clock.now(), options.max_age else default_max_age)
-  known
+  now = Clock.now()
+  max_age = options.max_age else default_max_age
+  expiry = Expiry { started_at, max_age, postdated: known.dated_after(now) }
+  known.forget_old(now, max_age)
+  (known, expiry)
 }
 
-fn save_answers(file: Path, known: Answers) {
-  claim io.save called
-  claim before io.save(_, saved, _) { json.spells(saved, known) }
-  claim never uses files except [io.save]
+// Adds this run's own verdicts to the file as it is now. Another run waits only while this does.
+fn update_answers(file: Path, own: Answers, expiry: Expiry) {
+  claim io.update called
+  claim before answers.updated(_, added, dropped) {
+    identical(added, own) and identical(dropped, expiry)
+  }
 
-  contents = known.encode()
-  io.save(file, contents) catch e {
+  claim never uses files except [io.update]
+
+  io.update(file, contents => answers.updated(contents else [], own, expiry))
+}
+
+fn save_answers(file: Path, own: Answers, expiry: Expiry) {
+  claim update_answers called
+  claim before update_answers(_, added, dropped) {
+    identical(added, own) and identical(dropped, expiry)
+  }
+
+  claim never uses files except [update_answers]
+
+  update_answers(file, own, expiry) catch e {
     if not tasks.is_canceled() { fail e }
-    tasks.uncanceled(save_grace, () => io.save(file, contents))
+    tasks.uncanceled(save_grace, () => update_answers(file, own, expiry))
   }
 }
 
-// Runs the checks with the verdicts that are known, and saves those together with the new ones.
+// Runs the checks with the verdicts that are known, and saves the new ones.
 fn run_and_keep(
   both: Services,
   stow_plan: Plan,
   list: Checklist,
   places: runner.Parallelism,
   questions: [Fingerprint],
-  take known: Answers,
+  known: Answers,
+  expiry: Expiry,
   file: Path,
 ) -> Results {
   proved require questions == fingerprint.of_checks(both, stow_plan, list)
@@ -128,23 +155,30 @@ fn run_and_keep(
   // Each check is offered just the verdict that's kept for its own question.
   claim before runner.run_checks(_, _, _, _, offered) {
     offered.size == questions.size
-      and every index, question in questions { offered[index] == (old known).recall(question) }
+      and every index, question in questions { offered[index] == known.recall(question) }
   }
 
   claim before runner.run_checks(run_services, run_plan, run_list, _, _) {
     run_services == both and run_plan == stow_plan and run_list == list
   }
 
-  // The verdicts are always saved. None is lost, and a new verdict or date only comes from a call.
+  // It always saves each verdict that came by a call, and none that it only read.
   claim save_answers.calls.size == 1
-  claim before save_answers(_, saved) {
-    any runner.run_checks returned ended { saved.is_update_of(old known, questions, ended) }
+  claim before save_answers(_, _, dropped) { identical(dropped, expiry) }
+  claim before save_answers(_, saved, _) {
+    any runner.run_checks returned ended { saved.is_update_of(Answers(), questions, ended) }
   }
 
   kept = questions.map(question => known.recall(question))
   results = runner.run_checks(both, stow_plan, list, places, kept)
-  known.keep_all(questions, results)
-  save_answers(file, known) catch e { Log.line("stowcheck: can't save the answers: {e}") }
+  var own = Answers()
+  own.keep_all(questions, results)
+  save_answers(file, own, expiry) catch e {
+    match e {
+      io.Error(problem) => Log.line("stowcheck: can't save the answers: {problem}")
+      json.Error(_) => Log.line("stowcheck: can't save the answers: {not_answers}")
+    }
+  }
 
   Log.line("stowcheck: {results.reused_count()} reused, {results.asked_count()} asked")
   results
@@ -173,8 +207,8 @@ fn run(options: Options) -> report.Verdict {
   }
 
   // Only the verdicts that were loaded are reused, and without --answers there are none.
-  claim before run_and_keep(_, _, _, _, _, given, _) {
-    last load_answers returned loaded and identical(loaded, given)
+  claim before run_and_keep(_, _, _, _, _, given, given_expiry, _) {
+    last load_answers returned loaded and identical(loaded, (given, given_expiry))
   }
 
   claim before runner.run_checks(_, _, _, _, kept) {
@@ -209,6 +243,7 @@ fn run(options: Options) -> report.Verdict {
     }
   }
 
+  started_at = Clock.now()
   stow_plan = plan.parse(io.read(options.plan_file.path())) catch e { fail unusable("plan", "{e}") }
   whole = checklist.parse(io.read(options.checks_file.path()), stow_plan) catch e {
     fail unusable("checks", "{e}")
@@ -219,10 +254,10 @@ fn run(options: Options) -> report.Verdict {
   }
 
   list = chosen.narrow(whole)
-  known = load_answers(options) catch e {
+  (known, expiry) = load_answers(options, started_at) catch e {
     fail match e {
       io.Error(problem) => unusable("answers", "{problem}")
-      json.Error(_) => unusable("answers", "the file is cut short, or isn't an answers file")
+      json.Error(_) => unusable("answers", not_answers)
     }
   }
 
@@ -240,7 +275,7 @@ fn run(options: Options) -> report.Verdict {
   (results, received) = with Http = client.new_pool(quiet: true) {
     sockets.until_signal([:int, :term, :hup], stop_grace, () => {
       if options.answers is some(file) {
-        run_and_keep(both, stow_plan, list, options.parallel, questions, known, file.path())
+        run_and_keep(both, stow_plan, list, options.parallel, questions, known, expiry, file.path())
       } else {
         runner.run_checks(both, stow_plan, list, options.parallel, list.checks.map(_ => none))
       }

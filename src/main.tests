@@ -616,6 +616,8 @@ fn expect_run(reused: Int, asked: List<Text>, command: Str = keeping) -> Command
 }
 
 test "a run that's refused creates and changes no answers file" {
+  cut_short =
+    `{"stowcheck_answers":{"01":{"verdict":"passed","given_at":"2027-01-07T08:00:47.460085Z"}}`
   (command, before, message) = each(
     ("plan checks --answers plan", none, "can't use the answers"),
     (
@@ -625,6 +627,9 @@ test "a run that's refused creates and changes no answers file" {
     ),
     ("plan checks --answers .", none, "can't use the answers"),
     ("{keeping} --max-age 0s", some("w2 passed\n"), "can't use the answers"),
+    ("{keeping} --bay 2 --max-age 0s", some(`{}`), "can't use the answers"),
+    ("{keeping} --bay 2", some(cut_short), "can't use the answers"),
+    ("fraction checks --answers kept.json", none, "can't use the plan"),
     ("plan checks --max-age {each("1h", "24h")}", none, "--answers"),
     ("{keeping} --max-age=-1s", none, "--max-age"),
     ("checks checks --answers kept.json", some("w2 passed\n"), "can't use the plan"),
@@ -634,6 +639,10 @@ test "a run that's refused creates and changes no answers file" {
   )
   with_checks([Scripted { id: "w2", kind: :stack_weight }], () => {
     write_file("no-checks", `{"checks": []}`)
+    write_file(
+      "fraction",
+      plan_json.replace("[]", `[{"id": "A", "row": 1, "tier": 82, "weight_kg": 24000.0}]`),
+    )
     if before is some(text) { write_file("kept.json", text) }
     refused = run_command(command)
     expect refused.exit_code == 2 and refused.stdout == "" and refused.stderr.contains(message)
@@ -947,6 +956,36 @@ test "a file that's removed or emptied during a run gets just that run's new ver
   })
 }
 
+test "a run drops a verdict that it found dated in the future, even if that date has come" {
+  with_two_bays(() => {
+    _ = expect_run(0, ["w2"], "{keeping} --bay 2")
+    move_clock(0s - 3s)
+    expect start_slow("{keeping} --bay 6").wait_for_exit(1m) == 0
+    _ = expect_run(1, ["w2"])
+  })
+}
+
+test "a run that's interrupted adds its verdicts to the others'" {
+  with_two_bays(() => {
+    slow = start_slow(keeping, ["w2", "w6"])
+    Peers.follow(two_bays())
+    _ = expect_run(0, ["w6"], "{keeping} --bay 6")
+    slow.signal(:int)
+    expect slow.wait_for_exit(1s) == 130
+    _ = expect_run(2, [])
+  })
+}
+
+test "a run that's killed before it saves forgets nothing" {
+  with_two_bays(() => {
+    _ = expect_run(0, ["w2", "w6"])
+    slow = start_slow("{keeping} --max-age 0s", ["w2", "w6"])
+    slow.signal(:kill)
+    expect slow.wait_for_exit(1s) == 137
+    _ = expect_run(2, [])
+  })
+}
+
 // A generated run, and what the service does with its calls about w2 and w6.
 data Sharer { pause: u8, bay: u8, max_age: u8, calls: [Held; 2] }
 data Held { seconds: u8, conduct: Answering }
@@ -1028,11 +1067,12 @@ test "however runs overlap, the file has the latest verdicts that weren't droppe
 
 test "a run that's held up at any of its file operations loses no verdict, nor does the other" {
   operation = each(1..=40)
+  max_age = each("0s", "24h")
   with_two_bays(() => {
     (first, second) = sim.pause_at_file_operation(
       operation,
       2s,
-      () => run_command("{keeping} --bay 6"),
+      () => run_command("{keeping} --bay 6 --max-age {max_age}"),
       _ => run_command("{keeping} --bay 2"),
     )
 

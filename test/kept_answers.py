@@ -5,9 +5,10 @@ import json
 import os
 import pathlib
 import sys
+import threading
 
 sys.dont_write_bytecode = True
-from real_calls import EXAMPLE, Unreliable, calls, expect_result, save, save_largest_ship, services, start
+from real_calls import EXAMPLE, Unreliable, calls, check, expect_result, save, save_largest_ship, services, start
 
 
 def expect_counts(environment, plan, checks, kept, counts, exit_code, result, *options):
@@ -61,6 +62,28 @@ def test_closed_log(environment):
     expect_result(process, 1, "failed (1 passed, 2 failed, 2 skipped)")
 
 
+def test_saves_at_once():
+    """Eight runs are answered together, and lose nothing, although half name the file by a link."""
+    together = threading.Barrier(8)
+
+    class Holding(services.Handler):
+        def answer(self, question):
+            together.wait(60)
+            super().answer(question)
+
+    plan = save("plan", {"vessel": "Petrel", "bays": [{"number": bay, "containers": []} for bay in range(8)]})
+    checks = save("checks", {"checks": [check(f"l{bay}", bay=bay) for bay in range(8)]})
+    names = ["shared.json", "link.json"]
+    os.symlink(*names)
+    with services.serving(Holding) as environment:
+        for _ in range(10):
+            runs = [start(environment, plan, checks, "--answers", names[bay % 2], f"--bay={bay}") for bay in range(8)]
+            for process in runs:
+                expect_result(process, 0, "passed (1 passed)")
+            expect_counts(environment, plan, checks, "shared.json", "8 reused, 0 asked", 0, "passed (8 passed)")
+            os.remove("shared.json")
+
+
 def test_largest_ship(environment):
     plan, checks, result = save_largest_ship()
     first, second = (
@@ -74,3 +97,5 @@ if __name__ == "__main__":
     with services.serving(Unreliable) as served:
         for test in [test_mending_a_plan, test_closed_log, test_largest_ship]:
             test(served)
+
+    test_saves_at_once()
