@@ -2,7 +2,9 @@
 """Runs the built program, $PROGRAM, with many checks ready at once, and with large questions."""
 import collections
 import contextlib
+import email.utils
 import pathlib
+import random
 import re
 import signal
 import sys
@@ -22,10 +24,14 @@ def save_ship(containers_per_bay, checks_per_bay):
     return save("plan", {"vessel": "Giant", "bays": bays}), save("checks", {"checks": [check("gate", bay=0), *checks]})
 
 
-def quick_service():
-    """Returns a service that passes each question as soon as it has read it."""
+def quick_service(is_busy_at_first=False):
+    """Returns a service that passes each question as soon as it has read it.
+
+    If it's busy at first, it has the segregation checks come back at one moment, 4 s after the first.
+    """
     class Quick(services.Handler):
         connections, asked = [], collections.Counter()
+        retry_dates = []
 
         def handle(self):
             self.connections.append(self.client_address)
@@ -41,7 +47,12 @@ def quick_service():
             # Decoding it all would make the service slow.
             name = re.match(rb'\{"check":"(.*?)"', question)[1].decode()
             self.asked[name] += 1
-            self.respond(200, {"check": name, "verdict": "passed"})
+            if is_busy_at_first and name != "gate" and self.asked[name] == 1:
+                self.retry_dates.append(email.utils.formatdate(time.time() + 4, usegmt=True))
+                head = f"HTTP/1.1 503 Busy\r\nretry-after: {self.retry_dates[0]}\r\ncontent-length: 0\r\n\r\n"
+                self.wfile.write(head.encode())
+            else:
+                self.respond(200, {"check": name, "verdict": "passed"})
 
     return Quick
 
@@ -105,4 +116,18 @@ def test_interrupt():
         assert asked - len(service.connections) in (0, 1), asked
 
 
+def test_interrupt_anywhere():
+    """No call is begun, whatever the questions' size and the places, for first attempts or retries."""
+    cases = [(containers, places, False) for containers in [1, 50, 480] for places in ["1", "8", "256"]]
+    for containers, places, is_retry in cases + [(1, "256", True), (480, "256", True)]:
+        service, calls = quick_service(is_retry), random.randint(2, 40) + 256 * is_retry
+        print(f"{containers} containers a bay, --parallel {places}, signal after {calls} calls", flush=True)
+        with services.serving(service) as environment, open("log", "w") as log:
+            files = save_ship(containers, 200)  # So many that the run can't end before the signal.
+            process = start(environment, *files, "--parallel", places, "--timeout", "1m", log=log)
+            wait_for_calls(process, service, calls)
+            interrupt(process, service)
+
+
 test_interrupt()
+test_interrupt_anywhere()
