@@ -11,7 +11,7 @@ import sys
 import time
 
 sys.dont_write_bytecode = True
-from real_calls import check, save, services, start
+from real_calls import check, expect_result, save, services, start
 
 
 def save_ship(containers_per_bay, checks_per_bay):
@@ -129,5 +129,15 @@ def test_interrupt_anywhere():
             interrupt(process, service)
 
 
+def test_timeouts():
+    """A healthy service isn't blamed, however many checks are ready."""
+    service = quick_service()
+    with services.serving(service) as environment:
+        options = ["--parallel", "256", "--timeout", "500ms", "--attempts", "1"]
+        expect_result(start(environment, *save_ship(480, 5), *options), 0, "passed (251 passed)")
+    assert len(service.asked) == 251
+
+
 test_interrupt()
 test_interrupt_anywhere()
+test_timeouts()
