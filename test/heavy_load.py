@@ -11,7 +11,7 @@ import sys
 import time
 
 sys.dont_write_bytecode = True
-from real_calls import check, expect_result, save, services, start
+from real_calls import check, expect_result, save, services, serving_https, start
 
 
 def save_ship(containers_per_bay, checks_per_bay):
@@ -138,6 +138,20 @@ def test_timeouts():
     assert len(service.asked) == 251
 
 
+def test_timeouts_anywhere():
+    """Nor is it over https, when retries come together, or when one question takes long to prepare."""
+    ships = [(480, 5, "500ms", False), (480, 5, "500ms", True), (4000, 1, "2s", False)]
+    for serving in [services.serving, serving_https]:
+        for containers, checks, timeout, is_retry in ships:
+            print(f"{containers} containers a bay, {serving.__name__}, retries: {is_retry}", flush=True)
+            with serving(quick_service(is_retry)) as environment, open("log", "w") as log:
+                options = ["--parallel", "256", "--timeout", timeout, "--attempts", str(1 + is_retry)]
+                process = start(environment, *save_ship(containers, checks), *options, log=log)
+                expect_result(process, 0, f"passed ({1 + 50 * checks} passed)")
+            assert "time" not in pathlib.Path("log").read_text()
+
+
 test_interrupt()
 test_interrupt_anywhere()
 test_timeouts()
+test_timeouts_anywhere()
