@@ -17,7 +17,8 @@
 4. The same outcomes give the same report, byte for byte, in whatever order they came.
 5. Every check whose prerequisites pass gets its turn, whatever happens to the others. With `--bay`,
    that's every check that's in a chosen bay, or that one of those needs.
-6. After an interrupt no new call is made, and the report keeps the answers that had come.
+6. After an interrupt no new call is begun, however many checks are ready, and the report keeps the
+   answers that had come.
 7. A check is never sent more often than `--attempts` allows.
 8. No two calls share a connection.
 9. The report names every bay that lacks a check that it's due, and no other.
@@ -70,6 +71,8 @@
 - A TLS handshake times out after 25 s, even if `--timeout` is longer.
 - Stack weight and lashing share one service's places, and segregation has the other's, even if both
   have the same address. A check keeps its place while it waits to be tried again.
+- Each service's calls, and their retries, are prepared and begun one at a time, and then run side by
+  side. A check keeps its place while it waits for that.
 - `--parallel` isn't lowered to fit the limit on open files. 256 makes up to 512 calls at once, and
   needs about 530 open files over http and 600 over https, so it fits in the usual 1,024. With too
   few, there's a warning, and checks get no answer.
@@ -97,7 +100,7 @@
 - Two addresses are the same if their calls go to the same URL, query included. So a slash at the
   end doesn't matter, but another name for the same host does.
 - A check counts as asked once its first attempt begins, whatever comes of it. One that's skipped,
-  or is still waiting for a place at a signal, counts as neither asked nor reused.
+  or has made no call when a signal comes, counts as neither asked nor reused.
 - The answers are saved, and the counts printed, before the report is written. So both happen even
   if it can't be.
 - After a signal, saving gets 4 s, and then counts as failed. If the disk hangs altogether, the

@@ -54,7 +54,8 @@ so a service that hangs holds up only its own checks and those that need them.
 | 3 | No listed check failed, but some timed out, got no answer or were skipped |
 | 4 | The report couldn't be written |
 
-At SIGINT, SIGTERM or SIGHUP it drops its calls, prints the report so far, and ends by that signal.
+At SIGINT, SIGTERM or SIGHUP it drops its calls and begins no more, prints the report so far, and
+ends by that signal.
 
 ## Checking some of the bays
 

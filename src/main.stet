@@ -264,7 +264,7 @@ fn run(options: Options) -> report.Verdict {
   both = configured_services(options) catch e { fail Failure.cannot_start("{e}") }
 
   // This comes before signals are caught, since one that's caught during a long computation isn't
-  // noticed until calls have begun.
+  // noticed until that ends.
   questions: List<Fingerprint> = if options.answers is none {
     []
   } else {

@@ -5,7 +5,7 @@ import ./checklist { Checklist, Service }
 import ./outcome { Outcome }
 import ./plan { Plan }
 import ./schedule { Results, Schedule }
-import ./services { Services }
+import ./services { Services, Turns, Turnstiles }
 
 // How many checks may run at once for each service. NOTES.md says how many open files that takes.
 pub type Parallelism = Int where 1 <= it <= 256
@@ -37,7 +37,7 @@ pub fn run_checks(
   claim never uses Board.finish except [run_next]
 
   changed = tasks.Notify.new()
-  with Board = Schedule(list, places, kept) {
+  with Board = Schedule(list, places, kept), Turns = Turnstiles() {
     // With a worker for every place, a free place always has a free worker.
     workers = places * Service.all.size
     tasks.each_index(workers, _ => while run_next(both, stow_plan, list, changed) {})
@@ -62,14 +62,15 @@ fn run_next(both: Services, stow_plan: Plan, list: Checklist, changed: tasks.Not
   claim before Board.finish(index, ending, _) {
     last Board.start_next returned some(started)
       and started == index
-      and last Services.run returned given
+      and last Services.run returned some(given)
       and given == ending
   }
 
-  claim after Board.start_next returned some(index) { Board.finish(index) called }
+  claim after Board.start_next returned some(_) { Services.run called }
+  claim after Services.run returned some(_) { Board.finish called }
 
   index = wait_for_next(changed) else return false
-  ending = both.run(stow_plan, list.checks[index])
+  ending = both.run(stow_plan, list.checks[index]) else return false
   Board.finish(index, ending, Clock.now())
   changed.wake_all()
   true

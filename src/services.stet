@@ -1,5 +1,6 @@
 // Calls the two services, with a time limit on each attempt and retries after temporary errors.
 import json
+import semaphore { Semaphore }
 import system
 import tasks
 import web
@@ -23,6 +24,21 @@ pub data Services {
   dangerous_goods: web.Site,
   timeout: Duration,  // for each attempt
   max_attempts: Attempts,
+}
+
+// Each service's calls are prepared one at a time, and then run side by side.
+pub shared port Turns = Turnstiles { handle }
+
+pub type Turnstiles { by_service: [Semaphore; 2] }
+
+pub fn Turnstiles.new() -> Turnstiles { Turnstiles { by_service: [Semaphore(1), Semaphore(1)] } }
+
+fn Turnstiles.handle(
+  edit self,
+  service: Service,
+  request: semaphore.Request,
+) -> semaphore.Response {
+  @by_service[Int(service)].handle(request)
 }
 
 // How one attempt ended. Only a settled one isn't worth repeating.
@@ -49,40 +65,49 @@ spec fn is_timeout(sent: web.SendResult) -> Bool {
   sent is :timed_out | :not_sent(:timed_out) | :truncated(200, :timed_out | :stalled | :out_of_time)
 }
 
-// Asks the check's service about it. The outcome is `:unfinished` only if the task is canceled.
+// Asks the check's service about it. If the task is canceled, the outcome is `:unfinished`, or none
+// if no attempt had begun.
 //
 // This doesn't use `web.Retry`, which reports just the last attempt. The outcome would then depend
 // on whether a timeout came before another error or after it.
-pub fn Services.run(self, stow_plan: Plan, check: Check) -> Outcome {
+pub fn Services.run(self, stow_plan: Plan, check: Check) -> Outcome? {
   // A check that never got an answer can't count as passed.
-  claim if result is :passed {
+  claim if result is some(:passed) {
     any web.Client.send returned sent { is_pass(sent, check.id) }
   }
 
   // Nor is a pass ever thrown away.
-  claim every web.Client.send returned sent { result is :passed or not is_pass(sent, check.id) }
+  claim every web.Client.send returned sent {
+    result is some(:passed) or not is_pass(sent, check.id)
+  }
 
   // A fault that a service found is never hidden, and none is made up.
-  claim (result is :failed(_)) == any web.Client.send returned sent { is_failure(sent, check.id) }
+  claim (result is some(:failed(_)))
+    == any web.Client.send returned sent { is_failure(sent, check.id) }
 
   // If the attempts run out, it doesn't matter which of them timed out.
-  claim if result is :timed_out | :unavailable {
-    (result is :timed_out) == any web.Client.send returned sent { is_timeout(sent) }
+  claim if result is some(:timed_out | :unavailable) {
+    (result is some(:timed_out)) == any web.Client.send returned sent { is_timeout(sent) }
   }
 
   // It's asked within the limits, by calls that the client may not repeat.
-  claim 1 <= web.Client.send.calls.size <= @max_attempts
+  claim web.Client.send.calls.size <= @max_attempts
   claim before web.Client.send(_, _, call) { call.effect is :once and call.timeout == @timeout }
   claim never uses network except [web.Client.send]
+
+  // A check has an outcome, and so counts as asked, exactly when an attempt has begun.
+  claim (result is not none) == (web.Client.send called)
+  claim if result is none { prepare returned none }
 
   // No call shares a connection, through which another check's timing could reach this one.
   claim before web.Client.send(service, _, _) { service.network?.reuse is some(:never) }
 
-  question = protocol.question(stow_plan, check)
   var has_timed_out = false, delay = first_delay
   for attempt in 1..=@max_attempts {
     invariant every web.Client.send returned sent { not is_pass(sent, check.id) }
 
+    // A retry waits for its turn too, since many may be due at once.
+    question = prepare(stow_plan, check) else return if attempt == 1 { none } else { :unfinished }
     sent = @send(check.kind, question)
     match classify(sent, check.id) {
       :settled(ending) => return ending
@@ -100,6 +125,23 @@ pub fn Services.run(self, stow_plan: Plan, check: Check) -> Outcome {
   }
 
   if has_timed_out { :timed_out } else { :unavailable }
+}
+
+// Returns the question once its call may begin, or none if the task is canceled.
+//
+// A signal is noticed only while tasks wait. Without turns, all of the checks that became ready
+// together would begin their calls first.
+fn prepare(stow_plan: Plan, check: Check) -> Text? {
+  semaphore.with_permit_from(
+    request => Turns.handle(check.kind.service, request),
+    () => {
+      question = protocol.question(stow_plan, check)
+      _ = tasks.sleep(0s)
+      if tasks.is_canceled() { none } else { some(question) }
+    },
+  ) catch tasks.CancelReason(_) {
+    none
+  }
 }
 
 fn Services.site(self, service: Service) -> web.Site {

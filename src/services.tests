@@ -13,13 +13,7 @@ fn unsized(body: [u8]) -> web.SendResult {
 
 data Trial { ending: Outcome, urls: List<Text>, elapsed: Duration }
 
-// Runs one check against a service that gives these replies.
-fn trial(
-  take replies: List<web.SendResult>,
-  kind: Kind = :lashing,
-  max_attempts: Attempts = 3,
-) -> Trial {
-  sim.set_max_delay(0ms)
+fn ask(kind: Kind, max_attempts: Attempts) -> Outcome? {
   both = Services {
     weight_lashing: web.site("https://weight.example"),
     dangerous_goods: web.site("https://goods.example"),
@@ -28,10 +22,20 @@ fn trial(
   }
 
   stow_plan = Plan { vessel: "Petrel", bays: [plan.Bay { number: 2, containers: [] }] }
+  both.run(stow_plan, Check { id: "a", kind, bay: 2, needs: [] })
+}
+
+// Runs one check against a service that gives these replies.
+fn trial(
+  take replies: List<web.SendResult>,
+  kind: Kind = :lashing,
+  max_attempts: Attempts = 3,
+) -> Trial {
+  sim.set_max_delay(0ms)
   started = Clock.monotonic()
   var http = web.FakeHttp { replies }
-  ending = with Http = edit http {
-    both.run(stow_plan, Check { id: "a", kind, bay: 2, needs: [] })
+  ending = with Http = edit http, Turns = Turnstiles() {
+    ask(kind, max_attempts) else panic("it wasn't asked")
   }
 
   Trial {
@@ -158,4 +162,15 @@ test "Retry-After is obeyed for up to a minute" {
 
 test "a canceled call leaves the check unfinished" {
   expect trial([:timed_out, :canceled(200), pass()]).ending == :unfinished
+}
+
+test "a check waits for just its own service's turn, and isn't asked if it's canceled first" {
+  (kind, expected) = each<(Kind, Outcome?)>((:segregation, none), (:lashing, some(:passed)))
+  with Http = web.FakeHttp { replies: [pass()] }, Turns = Turnstiles() {
+    ending = semaphore.with_permit_from(
+      request => Turns.handle(:dangerous_goods, request),
+      () => tasks.limit_waits(1m, () => ask(kind, 3)),
+    )
+    expect ending == expected and Http.sent.is_empty() == (ending is none)
+  }
 }
