@@ -40,6 +40,7 @@
     except for its date.
 20. A verdict that one run has forgotten is never put back by another that only read it.
 21. No run waits for another's calls.
+22. Work on other checks' questions never uses up an attempt's time.
 
 ## Other rules
 - The report follows the order of the checks file, except that a prerequisite moves ahead of the
@@ -72,7 +73,8 @@
 - Stack weight and lashing share one service's places, and segregation has the other's, even if both
   have the same address. A check keeps its place while it waits to be tried again.
 - Each service's calls, and their retries, are prepared and begun one at a time, and then run side by
-  side. A check keeps its place while it waits for that.
+  side. A check keeps its place while it waits for that. Calls in flight still share the network and
+  the processors.
 - `--parallel` isn't lowered to fit the limit on open files. 256 makes up to 512 calls at once, and
   needs about 530 open files over http and 600 over https, so it fits in the usual 1,024. With too
   few, there's a warning, and checks get no answer.

@@ -145,7 +145,8 @@ that the check failed.
 A timeout, a refused or broken connection, and the statuses 408, 429, 500, 502, 503 and 504 are
 logged on standard error and tried again. The wait starts at 0.5 s and doubles up to 8 s, less a
 random part of up to half. A `Retry-After` of up to a minute is obeyed, and a longer one ends the
-check's attempts. Every call counts toward `--attempts`, and has a connection of its own.
+check's attempts. Every call counts toward `--attempts`, and has a connection of its own. Its
+`--timeout` starts once its question is ready, and preparing other questions doesn't hold it up.
 
 ## What's proved and what's tested
 

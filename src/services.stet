@@ -1,4 +1,5 @@
 // Calls the two services, with a time limit on each attempt and retries after temporary errors.
+import cores
 import json
 import semaphore { Semaphore }
 import system
@@ -130,12 +131,15 @@ pub fn Services.run(self, stow_plan: Plan, check: Check) -> Outcome? {
 // Returns the question once its call may begin, or none if the task is canceled.
 //
 // A signal is noticed only while tasks wait. Without turns, all of the checks that became ready
-// together would begin their calls first.
+// together would begin their calls first, and each would spend its time on sending the others'.
 fn prepare(stow_plan: Plan, check: Check) -> Text? {
   semaphore.with_permit_from(
     request => Turns.handle(check.kind.service, request),
     () => {
-      question = protocol.question(stow_plan, check)
+      // The calls in flight share this thread, and their time is running.
+      question = try cores.compute(() => protocol.question(stow_plan, check))
+
+      // That doesn't wait if the question is small.
       _ = tasks.sleep(0s)
       if tasks.is_canceled() { none } else { some(question) }
     },
