@@ -1,13 +1,10 @@
 # Notes
 
 ## Open questions
-- **What if a chosen bay's check needs one in another bay?** The example's lashing-02 does. The
-  ticket leaves the other bays' checks out, but rules 1 and 3 need their outcomes. So `--bay` also
-  runs such prerequisites, at any distance. They get no line or count in the report, and show only
-  as root causes, without their details. If one fails and no chosen check does, the result is
-  `inconclusive`, with exit code 3. Should they be listed and counted instead?
-- **Should `--max-age` spare the bays that weren't chosen?** It doesn't, since it's their age that
-  drops those verdicts, and not the choice. So `--bay 6 --max-age 0s` starts afresh for every bay.
+- **May reading other checks' answers use up an attempt's time?** Rule 22 is about questions, so
+  today it may. It took 250 failures at once, of 40,000 violations each, to cause timeouts with
+  `--timeout 500ms`. With 2,000 each there were none. If answers queued to be read, a signal would
+  have to wait for that queue or lose them (rule 6).
 
 ## Rules that must always hold
 1. A check is never sent to a service until all of its prerequisites have passed.
@@ -34,7 +31,8 @@
 15. No run that exits with 2 creates or changes the answers file, and one that's killed leaves the
     old file or the new one, whole.
 16. The report lists each of the chosen bays' checks, once.
-17. Choosing bays never drops another bay's verdict from the answers file.
+17. Choosing bays never drops another bay's verdict from the answers file. Age still does, since
+    `--max-age` applies to every bay's verdicts.
 18. Without `--bay`, every check is run, listed and counted.
 19. Whatever order runs save in, a verdict in the file is never replaced by an older one, nor lost
     except for its date.
@@ -59,7 +57,9 @@
 - Either file is refused for an unknown field, or a name that's blank or has control characters.
 - Both services' addresses have to be set, even if the checks need only one.
 - A status that isn't 200 or temporary is `no answer`, with no retry. So is an answer that can't be
-  read, is over 16 MiB, names another check, or passes with any `violations` but null or `[]`.
+  read, isn't valid JSON in UTF-8, is over 16 MiB, names another check, or passes with any
+  `violations` but null or `[]`.
+- An answer's unknown fields are ignored, even a misspelled `violations`.
 - `"violations": null` means the same as leaving the field out.
 - A failure is `failed`, and isn't tried again, whatever its `violations` holds. The texts in a list
   are shown. Anything else adds one last line, `some violations can't be read`.
@@ -69,12 +69,13 @@
   temporary error, and not a timeout.
 - An answer with no stated length counts as a broken connection if it's empty, or is a JSON object
   that doesn't end.
+- A paused terminal can hold up calls, and their time runs on.
 - A TLS handshake times out after 25 s, even if `--timeout` is longer.
 - Stack weight and lashing share one service's places, and segregation has the other's, even if both
   have the same address. A check keeps its place while it waits to be tried again.
-- Each service's calls, and their retries, are prepared and begun one at a time, and then run side by
-  side. A check keeps its place while it waits for that. Calls in flight still share the network and
-  the processors.
+- Each service's calls, and their retries, are prepared and begun one at a time, and then run side
+  by side. A check keeps its place while it waits for that. Calls in flight still share the network
+  and the processors.
 - `--parallel` isn't lowered to fit the limit on open files. 256 makes up to 512 calls at once, and
   needs about 530 open files over http and 600 over https, so it fits in the usual 1,024. With too
   few, there's a warning, and checks get no answer.
@@ -85,6 +86,8 @@
 - The plan and the checks are checked in full, then the chosen bays, the answers file and the
   addresses. A chosen bay is refused if it isn't in the plan or has no checks, and the lowest such
   bay is named. A negative `--bay` is a wrong option, and is refused before any file is read.
+- With `--bay`, a prerequisite in another bay is run, at any distance, but isn't listed or counted
+  in the report. If it alone fails, the result is `inconclusive`, with exit code 3.
 - With `--bay`, segregation is still asked with the dangerous goods of the whole ship.
 - With `--bay`, the counts on standard error include the prerequisites in other bays, whose verdicts
   are kept and reused like any others.
@@ -93,9 +96,10 @@
 - Whether a verdict is young enough to reuse is judged once, when the answers file has been read.
   One that reaches `--max-age` later in the run is still reused. What a save drops for its age is
   judged as of the program's start, however long the files took to read.
+- A run that's killed before it saves forgets nothing, even with `--max-age 0s`.
 - Of two failures with the same date, the one that was saved first stays.
-- Saves take turns, by a lock on a hidden file beside the answers file. A run that's suspended in the
-  middle of its save holds up the others' saves until it goes on or ends.
+- Saves take turns, by a lock on a hidden file beside the answers file. A run that's suspended in
+  the middle of its save holds up the others' saves until it goes on or ends.
 - Lines of detail are kept as they came. So if a service quotes its own key in a violation, the
   answers file shows it, as the report does. The program itself writes no address there.
 - A hazard class that's listed twice makes another question than one that's listed once.

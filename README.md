@@ -103,15 +103,17 @@ service's address are all the same. For segregation, so must the dangerous goods
 be. The order of things in the files doesn't matter, nor do a check's `needs`. A kept verdict counts
 only once its check's prerequisites have passed in this run, and takes none of `--parallel`'s places.
 
-A verdict stays in FILE, used or not, until a later one replaces it, or a run starts and finds it too
-old or dated in the future. Its age counts from when the service answered. **The program can't tell
-when a service's own rules change.** `--max-age 0s` starts afresh. None of this depends on `--bay`,
-so runs with and without it reuse each other's verdicts, and `--max-age` applies to every bay's.
+A verdict stays in FILE, used or not, until a later one replaces it, or a run starts and finds it
+too old or dated in the future. Its age counts from when the service answered. **The program can't
+tell when a service's own rules change.** `--max-age 0s` starts afresh. None of this depends on
+`--bay`, so runs with and without it reuse each other's verdicts, and `--max-age` applies to every
+bay's.
 
 A missing or empty FILE has no verdicts. One that can't be read, is cut short or isn't an answers
 file is refused with exit code 2. FILE is saved when the calls end, even after a signal. If that
 fails, the run says so, and its report and exit code stay the same. Each question is saved as a
-SHA-256 digest, so FILE doesn't show an address or its key.
+SHA-256 digest, so FILE doesn't show an address or its key. A run that's killed before it saves
+forgets nothing, even with `--max-age 0s`, so it has to be run again.
 
 Several runs may share FILE at once, and none waits for another's calls:
 - A run adds the verdicts from its own calls to FILE as it is when it saves. It never puts back one
@@ -140,13 +142,15 @@ safe to repeat. The answer has status 200, and is one of:
 A pass counts only if its `violations` is left out, null or an empty list. A failure counts whatever
 that holds. The texts in its list are shown, and anything else as `some violations can't be read`.
 But an answer that isn't valid JSON in UTF-8, or is over 16 MiB, is `no answer`, even if it says
-that the check failed.
+that the check failed. An answer's unknown fields are ignored, even a misspelled `violations`, so a
+pass that has one still counts.
 
 A timeout, a refused or broken connection, and the statuses 408, 429, 500, 502, 503 and 504 are
 logged on standard error and tried again. The wait starts at 0.5 s and doubles up to 8 s, less a
 random part of up to half. A `Retry-After` of up to a minute is obeyed, and a longer one ends the
 check's attempts. Every call counts toward `--attempts`, and has a connection of its own. Its
-`--timeout` starts once its question is ready, and preparing other questions doesn't hold it up.
+`--timeout` starts once its question is ready, and preparing other questions doesn't hold it up. A
+paused terminal, as by Ctrl-S, can hold up calls, and their time runs on.
 
 ## What's proved and what's tested
 
@@ -173,7 +177,8 @@ a service's answer, are only tested. From there on, these are proved for every i
 - **The attempts.** The HTTP client is given at most `--attempts` calls for a check, each limited to
   `--timeout`, and marked as not to be resent or to share a connection. A check is `timed out` only
   if one of its attempts timed out. Only tested: that it's always `timed out` if they run out and
-  one did, that the client obeys, which errors are tried again, and the waits.
+  one did, that the client obeys, which errors are tried again, the waits, and that work on other
+  checks' questions doesn't use up an attempt's time.
 - **Reusing a verdict.** A check with a kept verdict makes no call, and doesn't count toward
   `--parallel`. That verdict is its outcome exactly when all of its prerequisites have passed. If
   each kept verdict is the one that a call would give, a finished run has the same outcomes as one
@@ -183,13 +188,13 @@ a service's answer, are only tested. From there on, these are proved for every i
   pass and failure from its own calls, and no others. No file changes without `--answers`, or in a
   run that's refused. Only tested: that a verdict is reused just when the question is the same, that
   its date is when the service answered, and the counts on standard error.
-- **Sharing the file.** A save works out the new contents from the old, in a form that decodes to the
-  same verdicts. A verdict that was there is lost only if it was too old at the run's start, was
+- **Sharing the file.** A save works out the new contents from the old, in a form that decodes to
+  the same verdicts. A verdict that was there is lost only if it was too old at the run's start, was
   found dated in the future, or gives way to a later one, or to a failure at a tie. Those that were
   too old or found in the future don't stay. The run's own are added unless one that's there is to
-  stay by the same rule, and nothing else is added. Only tested: that the old contents are the file's
-  at that moment and the new are what's written, that saves take turns and are all or nothing, and
-  that the start is read from the clock before any file.
+  stay by the same rule, and nothing else is added. Only tested: that the old contents are the
+  file's at that moment and the new are what's written, that saves take turns and are all or
+  nothing, and that the start is read from the clock before any file.
 - **The root causes** of a check are exactly the checks behind it, at any distance, that didn't pass
   although their own prerequisites did. Each is listed once, in the checks' order.
 - **The unchecked bays** of a kind are exactly those that are due such a check and have none in the
@@ -211,5 +216,6 @@ a check that's running, and the report is for the checks and kept verdicts that 
 
 Also only tested: the options and their defaults, the words of a refusal, the 16 MiB limit on an
 answer, and all that follows a signal. The tests compare the whole command with a simple model, with
-and without a signal or `--bay`, and run it under simulated faults. Scripts, which need python3 and
-openssl, run the built program over real http and https, and on 24,000 containers and 20,000 checks.
+and without a signal or `--bay`, and run it under simulated faults. Overlapping runs are compared
+with a model of the answers file. Scripts, which need python3 and openssl, run the built program
+over real http and https, on 20,000 checks, and on 200,000 containers.

@@ -104,3 +104,8 @@ and the signal comes after 100 ms. In the first two it comes after 2 ms.
 
 Harmless: a weight of `24000.0` is refused, with a clear message. If the terminal is closed, the run
 saves its answers and exits with 4, rather than by SIGHUP.
+
+## Since then
+The two cases of runs that share an answers file, the calls after a signal and the timeouts from
+preparing questions are fixed. The owner settled the other questions above as the program behaved,
+and they're now rules in NOTES.md.

@@ -34,6 +34,16 @@ test "a verdict is read, and its violations are sorted" {
     == :failed(["x", "y"])
 }
 
+test "unknown fields are ignored, even a misspelled violations" {
+  field = each(`"violation": "too heavy"`, `"Violations": ["too heavy"]`)
+  expect read_answer(`{"check": "a", "verdict": "passed", ` + field + "}", "a") == :passed
+}
+
+test "a failure that isn't UTF-8 is no answer" {
+  body = concat([`{"check": "a", "verdict": "failed", "violations": ["5`, [0xb0], `"]}`])
+  expect read_answer(body, "a") == :error("the answer can't be read")
+}
+
 test "a doubtful answer is an error, and not a pass" {
   body = each(
     "",
