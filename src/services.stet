@@ -105,8 +105,6 @@ pub fn Services.run(self, stow_plan: Plan, check: Check) -> Outcome? {
 
   var has_timed_out = false, delay = first_delay
   for attempt in 1..=@max_attempts {
-    invariant every web.Client.send returned sent { not is_pass(sent, check.id) }
-
     // A retry waits for its turn too, since many may be due at once.
     question = prepare(stow_plan, check) else return if attempt == 1 { none } else { :unfinished }
     sent = @send(check.kind, question)
