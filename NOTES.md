@@ -1,11 +1,5 @@
 # Notes
 
-## Open questions
-- **May reading other checks' answers use up an attempt's time?** Rule 22 is about questions, so
-  today it may. It took 250 failures at once, of 40,000 violations each, to cause timeouts with
-  `--timeout 500ms`. With 2,000 each there were none. If answers queued to be read, a signal would
-  have to wait for that queue or lose them (rule 6).
-
 ## Rules that must always hold
 1. A check is never sent to a service until all of its prerequisites have passed.
 2. A check never counts as passed unless its service said that this check passed.

@@ -152,6 +152,10 @@ check's attempts. Every call counts toward `--attempts`, and has a connection of
 `--timeout` starts once its question is ready, and preparing other questions doesn't hold it up. A
 paused terminal, as by Ctrl-S, can hold up calls, and their time runs on.
 
+Reading other checks' answers may use up an attempt's time, if many very large ones come at once. It
+took 250 failures of 40,000 violations each to cause timeouts with `--timeout 500ms`. With 2,000
+violations each, there were none.
+
 ## What's proved and what's tested
 
 The proofs start from decoded JSON. Reading the plan, the checks and the answers file, and decoding
