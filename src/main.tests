@@ -339,6 +339,58 @@ test "an empty list of checks, or a null for a list in either file, is refused" 
   })
 }
 
+fn container_json(id: Str, more: Str = "") -> Text {
+  `{"id": "` + id + `", "row": 1, "tier": 82, "weight_kg": 24000` + more + "}"
+}
+
+fn two_bay_json(bay_2: Str, bay_6: Str) -> Text {
+  `{"vessel": "Petrel", "bays": [{"number": 2, "containers": [`
+    + bay_2
+    + "]}, "
+    + `{"number": 6, "containers": [`
+    + bay_6
+    + "]}]}"
+}
+
+test "the files and options are refused before a missing address is" {
+  (first, second) = (container_json("PTRU1000010"), container_json("PTRU1000031"))
+  misspelled = container_json("PTRU1000010", `, "hazard_class": ["3"]`)
+  w2 = Scripted { id: "w2", kind: :stack_weight }
+  kept = `{"stowcheck_answers":{`
+    + `"f90e90632f30740601e52e65a16cac4102a6da84a5c2f40eea2f65aee9bab329":`
+    + `{"verdict":"passed","given_at":"2027-01-07T08:56:41.235340Z"},`
+    + `"eb50ce89b76e2166dc361966d500678e0dd460d2519fb1ce0ea7339f2a97b4f9":`
+    + `{"verdict":{"failed":["row 1 is too heavy"]},"given_at":"2027-01-07T08:56:41.235802Z"}}}`
+  (command, message) = each(
+    ("same-slot checks", "containers PTRU1000010 and PTRU1000031 are in the same slot"),
+    ("twice checks --bay 2", "container PTRU1000010 is listed twice"),
+    ("misspelled checks", "can't use the plan"),
+    ("plan unknown-need", "check l2 needs w10, which isn't listed"),
+    ("plan unknown-bay --bay 2", "check w10 is for bay 10, which isn't in the plan"),
+    ("plan checks --timeout 0s", "--timeout"),
+    ("plan checks --answers kept.json --max-age 0s", "WEIGHT_LASHING_URL isn't set"),
+  )
+  scenarios.run(main, autostart: false, () => {
+    write_file("plan", two_bay_json(first, second))
+    write_file("same-slot", two_bay_json("{first}, {second}", ""))
+    write_file("twice", two_bay_json(first, first))
+    write_file("misspelled", two_bay_json(misspelled, second))
+    for (name, other) in [
+      ("checks", Scripted { ..w2, id: "w6", bay: 6 }),
+      ("unknown-need", Scripted { id: "l2", needs: ["w2", "w10"] }),
+      ("unknown-bay", Scripted { ..w2, id: "w10", bay: 10 }),
+    ] {
+      write_file(name, json.encode(ChecksFile { checks: [w2, other] }))
+    }
+
+    write_file("kept.json", kept)
+    before = scenarios.main_host().edit_disk(disk => disk.files)
+    refused = run_command(command)
+    expect refused.exit_code == 2 and refused.stdout == "" and refused.stderr.contains(message)
+    expect scenarios.main_host().edit_disk(disk => disk.files) == before
+  })
+}
+
 test "a report that can't be written exits with 4" {
   with_checks([Scripted { id: "a" }], () => {
     process = start_command("plan checks")
@@ -674,6 +726,32 @@ test "another kind, address or vessel makes a question new, but not another orde
     _ = expect_run(1, ["g"], with_key.replace("sesame", "barley"))
     expect scenarios.count_writes_containing("sesame") == 0
     expect read_file("kept.json") is some(saved) and not saved.contains("127.0.0.1")
+  })
+}
+
+// Don't renew this file to suit the code. Planners have files like it.
+test "an answers file from an earlier version is still reused, and saved as it was" {
+  earlier = `{"stowcheck_answers":{`
+    + `"7fe1e495784fc489575d2f2a2b2efc072b104ec2a164d12d80b164b5574d7f30":`
+    + `{"verdict":"passed","given_at":"2027-03-01T09:00:00.008332Z"},`
+    + `"f4dece6a683a810e4e6dc5e1f6a4dd8361b0bf9b819ff7554363880c80c54ce0":`
+    + `{"verdict":"passed","given_at":"2027-03-01T09:00:00.009342Z"},`
+    + `"1376c993995e26bcab85a5f0bb01fb7e036ffb964494d6ade40152cfbcbc2ce4":`
+    + `{"verdict":{"failed":["too near"]},"given_at":"2027-03-01T09:00:00.009342Z"}}}`
+  addresses = "WEIGHT_LASHING_URL=http://127.0.0.1:8092 DANGEROUS_GOODS_URL=http://127.0.0.1:8093"
+  script: List<Scripted> = [
+    Scripted { id: "w2", kind: :stack_weight },
+    Scripted { id: "l6", bay: 6 },
+    Scripted { id: "g2", kind: :segregation },
+  ]
+  with_checks(script, () => {
+    stow_example()
+    write_file("kept.json", earlier)
+    move_clock(1h)
+    stdout = expect_run(3, [], "{addresses} {keeping}").stdout
+    expect stdout.contains("failed       g2 (segregation, bay 2)\n               too near\n")
+    expect stdout.ends_with("Result: failed (2 passed, 1 failed)\n")
+    expect read_file("kept.json") == earlier
   })
 }
 
