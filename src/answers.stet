@@ -16,6 +16,12 @@ pub Answers is Json {
 
 pub fn Answers.new() -> Answers { Answers { by_question: Map() } }
 
+pub data NotAnswers {}
+
+pub NotAnswers is Shown {
+  fn text(self) -> LogLine { "the file is cut short, or isn't an answers file" }
+}
+
 pub fn parse(source: [u8]) -> Answers {
   claim if source.size == 0 { succeeds and result.by_question.size == 0 }
 
@@ -24,7 +30,8 @@ pub fn parse(source: [u8]) -> Answers {
     if source.size > 0 and json.spells(source, saved) { succeeds and result == saved }
   }
 
-  if source.is_empty() { Answers() } else { json.decode_saved<Answers>(source) }
+  if source.is_empty() { return Answers() }
+  json.decode_saved<Answers>(source) catch _ { fail NotAnswers {} }
 }
 
 // Nothing follows the last brace, so a file that's cut short at any byte isn't JSON.

@@ -30,7 +30,7 @@ test "an empty file has no verdicts, and one that's cut short anywhere else is r
   known.keep("p", :passed, noon)
   known.keep("q", :failed(["row 1"]), noon)
   saved = known.encode().into_bytes()
-  for size in 1..saved.size { expect parse(saved[..size]) fails json.Error { .. } }
+  for size in 1..saved.size { expect parse(saved[..size]) fails NotAnswers {} }
 }
 
 test "any other kind of file is refused" {
@@ -46,7 +46,7 @@ test "any other kind of file is refused" {
     `{"stowcheck_answers": {"q": {"verdict": "passed"}}}`,
     `{"stowcheck_answers": {}} x`,
   )
-  expect parse(source) fails json.Error { .. }
+  expect parse(source) fails NotAnswers {}
 }
 
 fn just(ending: Outcome, given_at: Moment) -> Answers {

@@ -7,31 +7,23 @@ import cli
 import client
 import error
 import io
-import json
 import settings
 import sockets
 import system
-import tasks
 import web
-import ./answers { Answers, Expiry }
+import ./answers_file { AnswersFile, Keeper }
 import ./causes { is_possible }
-import ./checklist { Checklist }
+import ./checklist
 import ./choice { Choice }
-import ./fingerprint { Fingerprint }
-import ./plan { Plan }
+import ./plan
 import ./report
 import ./runner
-import ./schedule { Results }
 import ./services { Services }
 
 // How long the calls have to wind down after a signal, before it ends the program outright.
 const stop_grace = 5s
 
-// How much of that a save may take, so that a slow disk doesn't cost the report.
-const save_grace = 4s
-
 const default_max_age = 24h
-const not_answers: Literal = "the file is cut short, or isn't an answers file"
 
 type Timeout = Duration where it > 0s, "must be more than 0s"
 type MaxAge = Duration where it >= 0s, "can't be negative"
@@ -83,105 +75,10 @@ fn unusable(what: Str, problem: Str) -> Failure {
   :cannot_start("can't use the {what}: {system.unquoted_line(problem)}")
 }
 
-// Returns the kept verdicts that aren't too old, and what to drop from the file when saving.
-fn load_answers(options: Options, started_at: Moment) -> (Answers, Expiry) {
-  claim if succeeds and options.answers is not none {
-    any answers.parse returned stored {
-      any Clock.now returned now {
-        result.0.is_fresh_part_of(stored, now, options.max_age else 24h)
-          and result.1.postdated.is_future_part_of(stored, now)
-      }
-    }
-  }
-
-  claim if succeeds {
-    result.1.started_at == started_at and result.1.max_age == (options.max_age else 24h)
-  }
-
-  source: List<u8> = match options.answers {
-    some(file) => io.read(file.path()) catch io.Error { reason: :missing, .. } { [] }
-    none => []
-  }
-
-  var known = answers.parse(source)
-
-  // The clock is read last, or what another run has just saved might seem to be in the future.
-  now = Clock.now()
-  max_age = options.max_age else default_max_age
-  expiry = Expiry { started_at, max_age, postdated: known.dated_after(now) }
-  known.forget_old(now, max_age)
-  (known, expiry)
-}
-
-// Adds this run's own verdicts to the file as it is now. Another run waits only while this does.
-fn update_answers(file: Path, own: Answers, expiry: Expiry) {
-  claim io.update called
-  claim before answers.updated(_, added, dropped) {
-    identical(added, own) and identical(dropped, expiry)
-  }
-
-  claim never uses files except [io.update]
-
-  io.update(file, contents => answers.updated(contents else [], own, expiry))
-}
-
-fn save_answers(file: Path, own: Answers, expiry: Expiry) {
-  claim update_answers called
-  claim before update_answers(_, added, dropped) {
-    identical(added, own) and identical(dropped, expiry)
-  }
-
-  claim never uses files except [update_answers]
-
-  update_answers(file, own, expiry) catch e {
-    if not tasks.is_canceled() { fail e }
-    tasks.uncanceled(save_grace, () => update_answers(file, own, expiry))
-  }
-}
-
-// Runs the checks with the verdicts that are known, and saves the new ones.
-fn run_and_keep(
-  both: Services,
-  stow_plan: Plan,
-  list: Checklist,
-  places: runner.Parallelism,
-  questions: [Fingerprint],
-  known: Answers,
-  expiry: Expiry,
-  file: Path,
-) -> Results {
-  proved require questions == fingerprint.of_checks(both, stow_plan, list)
-
-  // Each check is offered just the verdict that's kept for its own question.
-  claim before runner.run_checks(_, _, _, _, offered) {
-    offered.size == questions.size
-      and every index, question in questions { offered[index] == known.recall(question) }
-  }
-
-  claim before runner.run_checks(run_services, run_plan, run_list, _, _) {
-    run_services == both and run_plan == stow_plan and run_list == list
-  }
-
-  // It always saves each verdict that came by a call, and none that it only read.
-  claim save_answers.calls.size == 1
-  claim before save_answers(_, _, dropped) { identical(dropped, expiry) }
-  claim before save_answers(_, saved, _) {
-    any runner.run_checks returned ended { saved.is_update_of(Answers(), questions, ended) }
-  }
-
-  kept = questions.map(question => known.recall(question))
-  results = runner.run_checks(both, stow_plan, list, places, kept)
-  var own = Answers()
-  own.keep_all(questions, results)
-  save_answers(file, own, expiry) catch e {
-    match e {
-      io.Error(problem) => Log.line("stowcheck: can't save the answers: {problem}")
-      json.Error(_) => Log.line("stowcheck: can't save the answers: {not_answers}")
-    }
-  }
-
-  Log.line("stowcheck: {results.reused_count()} reused, {results.asked_count()} asked")
-  results
+// Returns none without --answers.
+fn load_answers(options: Options, started_at: Moment) -> AnswersFile? {
+  file = try options.answers
+  answers_file.load(file.path(), started_at, options.max_age else default_max_age)
 }
 
 fn run(options: Options) -> report.Verdict {
@@ -207,19 +104,40 @@ fn run(options: Options) -> report.Verdict {
   }
 
   // Only the verdicts that were loaded are reused, and without --answers there are none.
-  claim before run_and_keep(_, _, _, _, _, given, given_expiry, _) {
-    last load_answers returned loaded and identical(loaded, (given, given_expiry))
+  claim before answers_file.load(_, start, max_age) {
+    Clock.now returned start and max_age == (options.max_age else 24h)
   }
 
-  claim before runner.run_checks(_, _, _, _, kept) {
-    options.answers is not none or every verdict in kept { verdict is none }
+  claim before Keeper.new(loaded, _, _, _) {
+    (loaded is none) == (options.answers is none)
+      and if loaded is some(file) {
+        last answers_file.load returned found
+          and identical(found.known, file.known)
+          and identical(found.expiry, file.expiry)
+      }
   }
 
-  claim before io.write_stdout(_) { (run_and_keep called) == (options.answers is not none) }
+  claim Keeper.new.calls.size <= 1
+  claim before runner.run_checks(run_services, run_plan, run_list, _, offered) {
+    last Keeper.new(_, for_services, for_plan, for_list) returned made
+      and offered == made.kept
+      and for_services == run_services
+      and for_plan == run_plan
+      and for_list == run_list
+  }
+
+  // What came of the calls is kept once, before the report.
+  claim before Keeper.keep(used, given) {
+    last Keeper.new returned made and identical(made, used) and runner.run_checks returned given
+  }
+
+  claim before io.write_stdout(_) { Keeper.keep.calls.size == 1 }
 
   // No file changes without --answers, or if the run is refused.
-  claim never uses files except [io.read, save_answers]
-  claim if options.answers is none or fails Failure.cannot_start(_) { save_answers never called }
+  claim never uses files except [io.read, answers_file.save]
+  claim if options.answers is none or fails Failure.cannot_start(_) {
+    answers_file.save never called
+  }
 
   // What's printed is the report on their outcomes.
   claim before io.write_stdout(text) {
@@ -254,31 +172,19 @@ fn run(options: Options) -> report.Verdict {
   }
 
   list = chosen.narrow(whole)
-  (known, expiry) = load_answers(options, started_at) catch e {
-    fail match e {
-      io.Error(problem) => unusable("answers", "{problem}")
-      json.Error(_) => unusable("answers", not_answers)
-    }
-  }
-
+  loaded = load_answers(options, started_at) catch e { fail unusable("answers", "{e}") }
   both = configured_services(options) catch e { fail Failure.cannot_start("{e}") }
 
   // This comes before signals are caught, since one that's caught during a long computation isn't
   // noticed until that ends.
-  questions: List<Fingerprint> = if options.answers is none {
-    []
-  } else {
-    fingerprint.of_checks(both, stow_plan, list)
-  }
+  keeper = Keeper(loaded, both, stow_plan, list)
 
   // The pool is quiet because each attempt that goes wrong is logged with its check's id.
   (results, received) = with Http = client.new_pool(quiet: true) {
     sockets.until_signal([:int, :term, :hup], stop_grace, () => {
-      if options.answers is some(file) {
-        run_and_keep(both, stow_plan, list, options.parallel, questions, known, expiry, file.path())
-      } else {
-        runner.run_checks(both, stow_plan, list, options.parallel, list.checks.map(_ => none))
-      }
+      ended = runner.run_checks(both, stow_plan, list, options.parallel, keeper.kept)
+      keeper.keep(ended)
+      ended
     })
   }
 

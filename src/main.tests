@@ -6,6 +6,7 @@ import server/scenarios {
   CommandResult, FakeResponse, PeerRequest, Peers, move_clock, peer_address, read_file, run_command,
   set_peer, start_command, wait, write_file,
 }
+import ./answers
 import ./checklist { Kind }
 import ./plan { Bay, Container, Plan }
 
