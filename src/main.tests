@@ -3,92 +3,21 @@ import json { Json }
 import sim
 import unix
 import server/scenarios {
-  CommandResult, FakeResponse, PeerRequest, Peers, move_clock, peer_address, read_file, run_command,
-  set_peer, start_command, wait, write_file,
+  CommandResult, Peers, move_clock, peer_address, read_file, run_command, set_peer, start_command,
+  wait, write_file,
 }
 import ./answers
 import ./checklist { Kind }
-import ./plan { Bay, Container, Plan }
+import ./scenes/fake_services { ChecksFile, Conduct, FakeServices, Scripted }
+import ./scenes/report_model {
+  FewDrawn, lines_about_checks, model_end_ms, model_is_behind, model_lines, model_lines_about,
+  model_status, script_of,
+}
+import ./scenes/steps { expect_run, keeping, rescript, stow, stow_example }
 
 with scenarios
 
-// ## The fake services
-
-// What a service does with every call about a check.
-type Conduct = passes | finds_fault | hangs | is_busy | refuses
-
-// A check for the checks file, and how its service treats it.
-data Scripted {
-  id: Text,
-  kind: Kind = :lashing,
-  bay: Int = 2,
-  needs: List<Text> = [],
-  conduct: Conduct = :passes,
-  delay_ms: Int = 0,
-  violations: json.Tree? = none,
-}
-
-Scripted is Json {
-  skip conduct
-  skip delay_ms
-  skip violations
-}
-
-data ChecksFile is Json { checks: List<Scripted> }
-
-shared type FakeServices {
-  script: List<Scripted> = [],
-  asked: List<Text> = [],
-  arrivals: List<(Kind, MonotonicTime)> = [],
-  passed_at: Map<Text, MonotonicTime> = Map(),  // when each check's first pass was sent
-}
-
-// Returns the id in each call since this was last asked, sorted.
-fn FakeServices.take_asked(edit self) -> List<Text> { replace(edit @asked, []).sorted() }
-
-fn FakeServices.follow(edit self, take script: List<Scripted>) { @script = script }
-
-// When each call about a check of this kind came.
-fn FakeServices.asked_at(self, kind: Kind) -> List<MonotonicTime> {
-  @arrivals.filter(arrival => arrival.0 == kind).map(arrival => arrival.1)
-}
-
-FakeServices is Peers {
-  fn respond(edit self, request: PeerRequest) -> FakeResponse {
-    id = request.text_at("check")
-    check = @script.first_where(scripted => scripted.id == id) else panic("an unknown check")
-    expect request.peer == if check.kind is :segregation { "goods" } else { "weight" }
-    expect request.route == ["POST", "checks", check.kind.name.replace("_", "-")]
-
-    // No check is ever sent before all of its prerequisites have passed.
-    expect check.needs.all(need => @passed_at.get(need) is some(at) and at <= Clock.monotonic())
-
-    @asked.push(id)
-    @arrivals.push((check.kind, Clock.monotonic()))
-    var answer = json.object().put("check", id)
-    if check.violations is some(violations) { answer = answer.put("violations", violations) }
-
-    response = match check.conduct {
-      :passes => {
-        _ = @passed_at.get_or_insert(id, Clock.monotonic() + 1ms * check.delay_ms)
-        FakeResponse { body: answer.put("verdict", "passed").finish() }
-      }
-      :finds_fault => FakeResponse { body: answer.put("verdict", "failed").finish() }
-      :hangs => return FakeResponse {
-        body: answer.put("verdict", "passed").finish(),
-        delay_ms: 20_000,
-      }
-      :is_busy => FakeResponse { status: 503 }
-      :refuses => FakeResponse { status: 400 }
-    }
-
-    FakeResponse { ..response, delay_ms: check.delay_ms }
-  }
-}
-
 with Peers = FakeServices {}
-
-// ## Running the tool
 
 const plan_json = `{"vessel": "Petrel", "bays": [{"number": 2, "containers": []}]}`
 
@@ -106,23 +35,6 @@ fn with_checks(script: List<Scripted>, scene: fn()) {
     files: [("plan", plan_json), ("checks", checks_json)],
     scene,
   )
-}
-
-// Replaces the plan. Each bay is given as its number, and the hazard classes of each container.
-fn stow(bays: [(Size, List<List<plan.Name>>)]) {
-  loaded = bays.map(((number, cargo)) => {
-    containers = List.filled_by(cargo.size, row => Container {
-      id: "{number}-{row}",
-      row,
-      tier: 82,
-      weight_kg: 24_000,
-      hazard_classes: cargo[row],
-    })
-
-    Bay { number, containers }
-  })
-
-  write_file("plan", json.encode(Plan { vessel: "Petrel", bays: loaded }))
 }
 
 // ## Tests
@@ -477,71 +389,6 @@ test "the report is the same whether the failure or the timeout comes first" {
   })
 }
 
-// A generated check. `picks` choose its prerequisites among the earlier ones.
-data Drawn { kind: Kind, picks: (u8?, u8?), trouble: Conduct?, delay_ms: u8 }
-type FewDrawn = List<Drawn> where 1 <= it.size <= 8
-
-fn script_of(drawn: [Drawn]) -> List<Scripted> {
-  List.filled_by(drawn.size, index => {
-    Drawn { kind, picks, trouble, delay_ms } = drawn[index]
-    var needs = List<Text>()
-    for pick in [picks.0, picks.1] {
-      if index > 0 and pick is some(number) { needs.push("c{Int(number) % index}") }
-    }
-
-    Scripted { id: "c{index}", kind, needs, conduct: trouble else :passes, delay_ms }
-  })
-}
-
-// The model below follows the spec's words, knows nothing of timing, and calls none of the code.
-fn model_is_behind(script: [Scripted], check: Scripted, id: Str) -> Bool {
-  script.any(
-    other => check.needs.has(other.id) and (other.id == id or model_is_behind(script, other, id))
-  )
-}
-
-// `late` has the ids of the checks whose answers would only come after a signal.
-fn model_status(script: [Scripted], check: Scripted, late: [Text] = []) -> Text {
-  if script.any(
-    other => check.needs.has(other.id) and model_status(script, other, late) != "passed"
-  ) {
-    return "skipped"
-  }
-
-  if late.has(check.id) { return "interrupted" }
-
-  match check.conduct {
-    :passes => "passed"
-    :finds_fault => "failed"
-    :hangs => "timed out"
-    :is_busy | :refuses => "no answer"
-  }
-}
-
-// The report's lines for the checks and their root causes.
-fn model_lines(script: [Scripted], late: [Text] = []) -> List<Text> {
-  script.flat_map(check => model_lines_about(script, check, late))
-}
-
-fn model_lines_about(script: [Scripted], check: Scripted, late: [Text] = []) -> List<Text> {
-  label = model_status(script, check, late).pad_end(13)
-  kind = check.kind.name.replace("_", " ")
-  var lines: List<Text> = ["{label}{check.id} ({kind}, bay {check.bay})"]
-  for other in script {
-    status = model_status(script, other, late)
-    if status != "passed" and status != "skipped" and model_is_behind(script, check, other.id) {
-      lines.push("root cause: {other.id} ({status})")
-    }
-  }
-
-  lines
-}
-
-fn lines_about_checks(stdout: Str) -> List<Text> {
-  lines = stdout.lines()[1..].filter(line => line.contains(" bay ") or line.contains("root cause"))
-  lines.map(line => Text(line.trim()))
-}
-
 test "the report matches a simple model, whatever the delays and the number of workers" (
   drawn: FewDrawn,
 ) {
@@ -612,13 +459,6 @@ test "a signal stops the calls at once, and the report keeps the answers so far"
   })
 }
 
-// When a check would end, with a free worker for each and a timeout of 3 s.
-fn model_end_ms(script: [Scripted], check: Scripted) -> Int {
-  needs = script.filter(other => check.needs.has(other.id))
-  start_ms = needs.map(need => model_end_ms(script, need)).max() else 0
-  start_ms + if check.conduct is :hangs { 3_000 } else { check.delay_ms }
-}
-
 test "whenever a signal comes, the report has just the answers that came before it" (
   drawn: FewDrawn,
 ) {
@@ -652,21 +492,6 @@ test "a signal also stops the workers that have nothing to do" {
 }
 
 // ## Kept verdicts
-
-const keeping = "plan checks --answers kept.json"
-
-fn rescript(script: List<Scripted>) {
-  write_file("checks", json.encode(ChecksFile { checks: script }))
-  Peers.follow(script)
-}
-
-// Runs the command, and expects one call about each of `asked`, and no others.
-fn expect_run(reused: Int, asked: List<Text>, command: Str = keeping) -> CommandResult {
-  finished = run_command(command)
-  expect Peers.take_asked() == asked.sorted()
-  expect finished.stderr == "stowcheck: {reused} reused, {asked.size} asked\n"
-  finished
-}
 
 test "a run that's refused creates and changes no answers file" {
   cut_short =
@@ -1178,8 +1003,6 @@ fn example_checks(weight_06: Conduct, goods_02: Conduct) -> List<Scripted> {
     Scripted { id: "lashing-02", needs: ["weight-02", "goods-02", "lashing-06"] },
   ]
 }
-
-fn stow_example() { stow([(2, [[], ["3"]]), (6, [[], ["5.1"]]), (10, [])]) }
 
 test "with --bay, only that bay is asked about and reported" {
   with_checks(example_checks(:finds_fault, :finds_fault), () => {
