@@ -3,9 +3,7 @@ import json
 import sim
 import server/scenarios {
   CommandResult, Peers, move_clock, peer_address, read_file, run_command, start_command, wait,
-  write_file,
 }
-import ./answers
 import ./scenes/fake_services { ChecksFile, Conduct, FakeServices, Scripted }
 import ./scenes/report_model {
   FewDrawn, lines_about_checks, model_is_behind, model_lines_about, model_status, script_of,
@@ -162,239 +160,6 @@ test "an interrupted run names them too, and any check covers its bay, whatever 
       "\n\nNot checked: segregation in bay 6\n"
         + "Result: failed (1 failed, 1 no answer, 1 interrupted, 1 skipped)\n"
     )
-  })
-}
-
-// ## Runs that share the file
-
-fn two_bays(w2: Conduct = :passes, w2_ms: Int = 0, w6_ms: Int = 0) -> List<Scripted> {
-  [
-    Scripted { id: "w2", kind: :stack_weight, conduct: w2, delay_ms: w2_ms },
-    Scripted { id: "w6", kind: :stack_weight, bay: 6, delay_ms: w6_ms },
-  ]
-}
-
-fn with_two_bays(scene: fn()) {
-  with_checks(two_bays(), () => {
-    stow_example()
-    scene()
-  })
-}
-
-// Starts a run whose call about w6 is held for 5 s, and returns once its calls have come.
-fn start_slow(command: Str, asked: List<Text> = ["w6"]) -> scenarios.HostProcess {
-  Peers.follow(two_bays(w6_ms: 5_000))
-  slow = start_command(command)
-  wait(1s)
-  expect Peers.take_asked() == asked
-  slow
-}
-
-test "a slower run doesn't put back a pass that another has replaced or forgotten" {
-  conduct = each(Conduct.finds_fault, :refuses)
-  with_two_bays(() => {
-    expect expect_run(0, ["w2"], "{keeping} --bay 2").exit_code == 0
-    slow = start_slow("{keeping} --bay 6")
-    Peers.follow(two_bays(conduct))
-    afresh = expect_run(0, ["w2"], "{keeping} --bay 2 --max-age 0s")
-    expect slow.wait_for_exit(1m) == 0
-
-    Peers.follow(two_bays(:finds_fault))
-    if conduct is :finds_fault {
-      expect afresh.exit_code == 1 and expect_run(1, [], "{keeping} --bay 2").exit_code == 1
-    } else {
-      expect afresh.exit_code == 3 and expect_run(0, ["w2"], "{keeping} --bay 2").exit_code == 1
-    }
-  })
-}
-
-test "two runs on different bays keep both bays' verdicts" {
-  with_two_bays(() => {
-    slow = start_slow("{keeping} --bay 6 {each("", "--max-age 0s")}")
-    _ = expect_run(0, ["w2"], "{keeping} --bay 2")
-    expect slow.wait_for_exit(1m) == 0
-    _ = expect_run(2, [])
-  })
-}
-
-test "the later verdict stays, although a slower run reports its own earlier one" {
-  with_two_bays(() => {
-    slow = start_slow(keeping, ["w2", "w6"])
-    Peers.follow(two_bays(:finds_fault))
-    expect expect_run(0, ["w2"], "{keeping} --bay 2").exit_code == 1
-    expect slow.wait_for_exit(1m) == 0 and slow.stdout().ends_with("Result: passed (2 passed)\n")
-    expect slow.stderr() == "stowcheck: 0 reused, 2 asked\n"
-    expect expect_run(2, []).stdout.ends_with("Result: failed (1 passed, 1 failed)\n")
-  })
-}
-
-test "runs that save at the same moment lose nothing" {
-  script = ["a", "b", "c"].map(id => Scripted { id, delay_ms: 100 })
-  with_checks(script, () => {
-    write_file("one", json.encode(ChecksFile { checks: script[..1] }))
-    write_file("two", json.encode(ChecksFile { checks: script[1..] }))
-    processes = ["one", "two"].map(name => start_command("plan {name} --answers kept.json"))
-    for process in processes {
-      expect process.wait_for_exit(1m) == 0 and not process.stderr().contains("can't save")
-    }
-
-    _ = Peers.take_asked()
-    expect expect_run(3, []).exit_code == 0
-  })
-}
-
-test "a file that's spoiled during a run is left alone" {
-  with_two_bays(() => {
-    slow = start_slow("{keeping} --bay 6")
-    write_file("kept.json", "w2 passed\n")
-    expect slow.wait_for_exit(1m) == 0 and slow.stdout().ends_with("Result: passed (1 passed)\n")
-    expect slow.stderr() == """
-      stowcheck: can't save the answers: the file is cut short, or isn't an answers file
-      stowcheck: 0 reused, 1 asked
-
-      """
-    expect read_file("kept.json") == "w2 passed\n"
-  })
-}
-
-test "a file that's removed or emptied during a run gets just that run's new verdicts" {
-  with_two_bays(() => {
-    _ = expect_run(0, ["w2"], "{keeping} --bay 2")
-    slow = start_slow(keeping)
-    if each(false, true) { scenarios.remove_file("kept.json") } else { write_file("kept.json", "") }
-    expect slow.wait_for_exit(1m) == 0 and slow.stderr() == "stowcheck: 1 reused, 1 asked\n"
-    _ = expect_run(1, ["w2"])
-  })
-}
-
-test "a run drops a verdict that it found dated in the future, even if that date has come" {
-  with_two_bays(() => {
-    _ = expect_run(0, ["w2"], "{keeping} --bay 2")
-    move_clock(0s - 3s)
-    expect start_slow("{keeping} --bay 6").wait_for_exit(1m) == 0
-    _ = expect_run(1, ["w2"])
-  })
-}
-
-test "a run that's interrupted adds its verdicts to the others'" {
-  with_two_bays(() => {
-    slow = start_slow(keeping, ["w2", "w6"])
-    Peers.follow(two_bays())
-    _ = expect_run(0, ["w6"], "{keeping} --bay 6")
-    slow.signal(:int)
-    expect slow.wait_for_exit(1s) == 130
-    _ = expect_run(2, [])
-  })
-}
-
-test "a run that's killed before it saves forgets nothing" {
-  with_two_bays(() => {
-    _ = expect_run(0, ["w2", "w6"])
-    slow = start_slow("{keeping} --max-age 0s", ["w2", "w6"])
-    slow.signal(:kill)
-    expect slow.wait_for_exit(1s) == 137
-    _ = expect_run(2, [])
-  })
-}
-
-// A generated run, and what the service does with its calls about w2 and w6.
-data Sharer { pause: u8, bay: u8, max_age: u8, calls: [Held; 2] }
-data Held { seconds: u8, conduct: Answering }
-type Answering = Conduct where it is not :hangs
-type FewSharers = List<Sharer> where 2 <= it.size <= 4
-
-// The model counts in tenths of a second. Its lists are for w2 and w6.
-data Given { tenth: Int, has_passed: Bool }
-data ModelRun { start: Int, end: Int, max_age: Int, own: List<Given?> }
-
-fn ModelRun.finds_fresh(self, kept: Given?) -> Bool {
-  kept is some(given) and (given.tenth > @start or @start - given.tenth < @max_age)
-}
-
-fn ModelRun.save(self, edit file: List<Given?>) {
-  for index, edit kept in file {
-    if not @finds_fresh(kept) { kept = none }
-    if @own[index] is some(given) and given.tenth > (kept?.tenth else -1) { kept = given }
-  }
-}
-
-// Starts the run on a whole second. Its answers come in tenths that no other run's do.
-fn Sharer.start(self, number: Int, start: Int, file: [Given?]) -> ModelRun {
-  max_age = [0, 20, 1_000][@max_age % 3]
-  bay = ["", "--bay 2", "--bay 6"][@bay % 3]
-  var model = ModelRun { start, end: start, max_age, own: [none, none] }, script = two_bays()
-  for index, edit check in script {
-    tenths = 10 * Int(@calls[index].seconds % 5) + 1 + 2 * number + index
-    check.conduct = @calls[index].conduct
-    check.delay_ms = 100 * tenths
-    is_chosen = bay == "" or bay == "--bay {check.bay}"
-    if not is_chosen or model.finds_fresh(file[index]) { continue }
-
-    model.end = max(model.end, start + tenths)
-    if check.conduct is :passes | :finds_fault {
-      model.own[index] = Given { tenth: start + tenths, has_passed: check.conduct is :passes }
-    }
-  }
-
-  Peers.follow(script)
-  _ = start_command("{keeping} --attempts 1 --max-age {100 * max_age}ms {bay}")
-  model
-}
-
-fn kept_since(began: Moment) -> List<Given> {
-  stored = answers.parse(read_file("kept.json") else "")
-  kept = stored.by_question.map((_, answer) => Given {
-    tenth: (answer.given_at - began).ms() / 100,
-    has_passed: answer.verdict is :passed,
-  })
-
-  kept.sorted_by(given => given.tenth)
-}
-
-test "however runs overlap, the file has the latest verdicts that weren't dropped for age" (
-  sharers: FewSharers,
-) {
-  sim.set_max_delay(0ms)
-  with_two_bays(() => {
-    began = Clock.now()
-    var file: List<Given?> = [none, none], runs = List<ModelRun>(), next_start = 0, tenth = 0
-    while runs.size < sharers.size or runs.any(model => model.end >= tenth) {
-      if tenth == next_start and sharers.get(runs.size) is some(sharer) {
-        runs.push(sharer.start(runs.size, tenth, file))
-        next_start += 10 * (1 + Int(sharer.pause % 2))
-      }
-
-      for model in runs {
-        if model.end == tenth { model.save(edit file) }
-      }
-
-      wait(90ms)
-      expect kept_since(began) == file.filter_map(kept => kept).sorted_by(given => given.tenth)
-      wait(10ms)
-      tenth += 1
-    }
-  })
-}
-
-test "a run that's held up at any of its file operations loses no verdict, nor does the other" {
-  operation = each(1..=40)
-  max_age = each("0s", "24h")
-  with_two_bays(() => {
-    (first, second) = sim.pause_at_file_operation(
-      operation,
-      2s,
-      () => run_command("{keeping} --bay 6 --max-age {max_age}"),
-      _ => run_command("{keeping} --bay 2"),
-    )
-
-    if operation == 40 { expect second is none }  // So no operation was left out.
-
-    for finished in [first, second else run_command("{keeping} --bay 2")] {
-      expect finished.stderr == "stowcheck: 0 reused, 1 asked\n"
-    }
-
-    _ = Peers.take_asked()
-    _ = expect_run(2, [])
   })
 }
 

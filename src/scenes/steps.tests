@@ -1,8 +1,9 @@
 // The steps that scenes on several subjects take.
 import json
 import server/scenarios { CommandResult, Peers, run_command, write_file }
+import /src/main { with_checks }
 import /src/plan { Bay, Container, Plan }
-import ./fake_services { ChecksFile, FakeServices, Scripted }
+import ./fake_services { ChecksFile, Conduct, FakeServices, Scripted }
 
 with Peers = FakeServices {}
 
@@ -38,4 +39,19 @@ pub fn expect_run(reused: Int, asked: List<Text>, command: Str = keeping) -> Com
   expect Peers.take_asked() == asked.sorted()
   expect finished.stderr == "stowcheck: {reused} reused, {asked.size} asked\n"
   finished
+}
+
+pub fn two_bays(w2: Conduct = :passes, w2_ms: Int = 0, w6_ms: Int = 0) -> List<Scripted> {
+  [
+    Scripted { id: "w2", kind: :stack_weight, conduct: w2, delay_ms: w2_ms },
+    Scripted { id: "w6", kind: :stack_weight, bay: 6, delay_ms: w6_ms },
+  ]
+}
+
+// Runs the scene with a stack weight check for each of bays 2 and 6.
+pub fn with_two_bays(scene: fn()) {
+  with_checks(two_bays(), () => {
+    stow_example()
+    scene()
+  })
 }
