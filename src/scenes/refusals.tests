@@ -1,15 +1,25 @@
 // The runs that end with exit code 2.
-import json
-import server/scenarios { Peers, read_file, run_command, write_file }
+import server/scenarios { Peers, main_host, run_command, write_file }
 import /src/main { plan_json, with_checks, with_nothing_set_up }
-import ./fake_services { ChecksFile, FakeServices, Scripted }
-import ./steps { keeping, stow }
+import ./fake_services { FakeServices, Scripted }
+import ./steps { keeping, stow, write_checks }
 
 with scenarios
 with Peers = FakeServices {}
 
+fn all_files() -> Map<Text, List<u8>> { main_host().edit_disk(disk => disk.files) }
+
+// A run that's refused says why, prints no report or counts, makes no call and changes no file.
+fn expect_refused(command: Str, message: Str) {
+  before = all_files()
+  refused = run_command(command)
+  expect refused.exit_code == 2 and refused.stdout == "" and refused.stderr.contains(message)
+  expect not refused.stderr.contains("reused") and Peers.asked.is_empty()
+  expect all_files() == before
+}
+
 test "bad input exits with 2 before any call" {
-  (arguments, message) = each(
+  (command, message) = each(
     ("missing checks", `can't use the plan: "missing": no such file or folder`),
     ("checks checks", "can't use the plan: "),
     ("plan cycle", "can't use the checks: prerequisites form a cycle: a needs a"),
@@ -19,15 +29,13 @@ test "bad input exits with 2 before any call" {
     ("plan checks --timeout 0s", "--timeout"),
   )
   with_checks([Scripted { id: "a" }], () => {
-    write_file("cycle", json.encode(ChecksFile { checks: [Scripted { id: "a", needs: ["a"] }] }))
-    refused = run_command(arguments)
-    expect refused.exit_code == 2 and refused.stdout == "" and refused.stderr.contains(message)
-    expect Peers.asked.is_empty()
+    write_checks("cycle", [Scripted { id: "a", needs: ["a"] }])
+    expect_refused(command, message)
   })
 }
 
 test "an empty list of checks, or a null for a list in either file, is refused" {
-  (arguments, message) = each(
+  (command, message) = each(
     ("plan no-checks", "no checks"),
     ("null-classes checks", "hazard_classes"),
     ("plan null-needs", "needs"),
@@ -45,8 +53,7 @@ test "an empty list of checks, or a null for a list in either file, is refused" 
       `{"checks": [{"id": "w2", "kind": "stack_weight", "bay": 2}, `
         + `{"id": "l2", "kind": "lashing", "bay": 2, "needs": null}]}`,
     )
-    refused = run_command(arguments)
-    expect refused.exit_code == 2 and refused.stdout == "" and refused.stderr.contains(message)
+    expect_refused(command, message)
   })
 }
 
@@ -54,13 +61,10 @@ fn container_json(id: Str, more: Str = "") -> Text {
   `{"id": "` + id + `", "row": 1, "tier": 82, "weight_kg": 24000` + more + "}"
 }
 
-fn two_bay_json(bay_2: Str, bay_6: Str) -> Text {
-  `{"vessel": "Petrel", "bays": [{"number": 2, "containers": [`
-    + bay_2
-    + "]}, "
-    + `{"number": 6, "containers": [`
-    + bay_6
-    + "]}]}"
+fn two_bay_json(in_2: Str, in_6: Str) -> Text {
+  bay_2 = `{"number": 2, "containers": [` + in_2 + "]}"
+  bay_6 = `{"number": 6, "containers": [` + in_6 + "]}"
+  `{"vessel": "Petrel", "bays": [` + "{bay_2}, {bay_6}]}"
 }
 
 test "the files and options are refused before a missing address is" {
@@ -86,19 +90,11 @@ test "the files and options are refused before a missing address is" {
     write_file("same-slot", two_bay_json("{first}, {second}", ""))
     write_file("twice", two_bay_json(first, first))
     write_file("misspelled", two_bay_json(misspelled, second))
-    for (name, other) in [
-      ("checks", Scripted { ..w2, id: "w6", bay: 6 }),
-      ("unknown-need", Scripted { id: "l2", needs: ["w2", "w10"] }),
-      ("unknown-bay", Scripted { ..w2, id: "w10", bay: 10 }),
-    ] {
-      write_file(name, json.encode(ChecksFile { checks: [w2, other] }))
-    }
-
+    write_checks("checks", [w2, Scripted { ..w2, id: "w6", bay: 6 }])
+    write_checks("unknown-need", [w2, Scripted { id: "l2", needs: ["w2", "w10"] }])
+    write_checks("unknown-bay", [w2, Scripted { ..w2, id: "w10", bay: 10 }])
     write_file("kept.json", kept)
-    before = scenarios.main_host().edit_disk(disk => disk.files)
-    refused = run_command(command)
-    expect refused.exit_code == 2 and refused.stdout == "" and refused.stderr.contains(message)
-    expect scenarios.main_host().edit_disk(disk => disk.files) == before
+    expect_refused(command, message)
   })
 }
 
@@ -131,10 +127,7 @@ test "a run that's refused creates and changes no answers file" {
       plan_json.replace("[]", `[{"id": "A", "row": 1, "tier": 82, "weight_kg": 24000.0}]`),
     )
     if before is some(text) { write_file("kept.json", text) }
-    refused = run_command(command)
-    expect refused.exit_code == 2 and refused.stdout == "" and refused.stderr.contains(message)
-    expect not refused.stderr.contains("reused") and Peers.asked.is_empty()
-    expect read_file("kept.json") == before and read_file("plan") == plan_json
+    expect_refused(command, message)
   })
 }
 
@@ -153,14 +146,8 @@ test "a wrong bay is refused after both files, and before the answers and the ad
   with_checks([w2, w6], () => {
     stow([(2, [[]]), (6, [[]]), (10, [[]])])
     l6 = Scripted { id: "l6", bay: 6, needs: ["w6"] }
-    write_file("cycle", json.encode(ChecksFile {
-      checks: [w2, Scripted { ..w6, needs: ["l6"] }, l6],
-    }))
-
+    write_checks("cycle", [w2, Scripted { ..w6, needs: ["l6"] }, l6])
     write_file("kept.json", "w2 passed\n")
-    refused = run_command(command)
-    expect refused.exit_code == 2 and refused.stdout == "" and refused.stderr.contains(message)
-    expect Peers.asked.is_empty()
-    expect read_file("kept.json") == "w2 passed\n" and read_file("new.json") is none
+    expect_refused(command, message)
   })
 }

@@ -1,12 +1,11 @@
 // Runs that use one answers file at the same time.
-import json
 import sim
 import server/scenarios {
   Peers, move_clock, read_file, run_command, start_command, wait, write_file,
 }
 import /src/main { with_checks }
-import ./fake_services { ChecksFile, Conduct, FakeServices, Scripted }
-import ./steps { expect_run, keeping, two_bays, with_two_bays }
+import ./fake_services { Conduct, FakeServices, Scripted }
+import ./steps { expect_run, keeping, two_bays, with_two_bays, write_checks }
 
 with scenarios
 with Peers = FakeServices {}
@@ -61,8 +60,8 @@ test "the later verdict stays, although a slower run reports its own earlier one
 test "runs that save at the same moment lose nothing" {
   script = ["a", "b", "c"].map(id => Scripted { id, delay_ms: 100 })
   with_checks(script, () => {
-    write_file("one", json.encode(ChecksFile { checks: script[..1] }))
-    write_file("two", json.encode(ChecksFile { checks: script[1..] }))
+    write_checks("one", script[..1])
+    write_checks("two", script[1..])
     processes = ["one", "two"].map(name => start_command("plan {name} --answers kept.json"))
     for process in processes {
       expect process.wait_for_exit(1m) == 0 and not process.stderr().contains("can't save")

@@ -26,12 +26,17 @@ pub fn stow(bays: [(Size, List<List<plan.Name>>)]) {
 
 pub fn stow_example() { stow([(2, [[], ["3"]]), (6, [[], ["5.1"]]), (10, [])]) }
 
-pub const keeping = "plan checks --answers kept.json"
+pub fn write_checks(name: Str, checks: [Scripted]) {
+  write_file(name, json.encode(ChecksFile { checks }))
+}
 
+// Replaces both the checks file and the services' script.
 pub fn rescript(script: List<Scripted>) {
-  write_file("checks", json.encode(ChecksFile { checks: script }))
+  write_checks("checks", script)
   Peers.follow(script)
 }
+
+pub const keeping = "plan checks --answers kept.json"
 
 // Runs the command, and expects one call about each of `asked`, and no others.
 pub fn expect_run(reused: Int, asked: List<Text>, command: Str = keeping) -> CommandResult {
