@@ -1,9 +1,9 @@
 // These tests run the real main against two fake services, on a simulated network and clock.
 // This file sets up the machine and tests the report. The files in scenes/ have a subject each.
 import json
-import server/scenarios { CommandResult, Peers, peer_address, run_command, start_command, wait }
+import server/scenarios { CommandResult, Peers, peer_address, run_command, start_command }
 import ./scenes/fake_services { ChecksFile, Conduct, FakeServices, Scripted }
-import ./scenes/steps { stow }
+import ./scenes/steps { start_for, stop, stow }
 
 with scenarios
 
@@ -145,11 +145,8 @@ test "an interrupted run names them too, and any check covers its bay, whatever 
   ]
   with_checks(script, () => {
     stow([(2, [[]]), (6, [[], ["5.1"]])])
-    process = start_command("plan checks")
-    wait(1s)
-    process.signal(:int)
-    expect process.wait_for_exit(100ms) == 130
-    expect process.stdout().ends_with(
+    stopped = stop(start_for(1s, "plan checks"))
+    expect stopped.stdout.ends_with(
       "\n\nNot checked: segregation in bay 6\n"
         + "Result: failed (1 failed, 1 no answer, 1 interrupted, 1 skipped)\n"
     )

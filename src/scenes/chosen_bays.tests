@@ -1,14 +1,12 @@
 // What --bay runs, reports and keeps.
 import sim
-import server/scenarios {
-  CommandResult, Peers, move_clock, read_file, run_command, start_command, wait,
-}
+import server/scenarios { CommandResult, Peers, move_clock, read_file, run_command }
 import /src/main { with_checks }
 import ./fake_services { Conduct, FakeServices, Scripted }
 import ./report_model {
   FewDrawn, lines_about_checks, model_is_behind, model_lines_about, model_status, script_of,
 }
-import ./steps { expect_run, keeping, stow, stow_example }
+import ./steps { expect_run, keeping, start_for, stop, stow, stow_example }
 
 with scenarios
 with Peers = FakeServices {}
@@ -155,12 +153,9 @@ test "the chosen checks keep the full report's order, even where another bay's c
 test "a signal during another bay's prerequisite leaves it as the root cause" {
   with_checks(example_checks(:hangs, :passes), () => {
     stow_example()
-    process = start_command("plan checks --bay 2")
-    wait(1s)
-    process.signal(:int)
-    expect process.wait_for_exit(100ms) == 130
-    expect process.stdout().contains("root cause: weight-06 (interrupted)\n")
-    expect process.stdout().ends_with("Result: inconclusive (2 passed, 1 skipped)\n")
+    stopped = stop(start_for(1s, "plan checks --bay 2"))
+    expect stopped.stdout.contains("root cause: weight-06 (interrupted)\n")
+    expect stopped.stdout.ends_with("Result: inconclusive (2 passed, 1 skipped)\n")
   })
 }
 

@@ -1,12 +1,13 @@
 // What a signal does to the calls and the report.
 import sim
 import unix
-import server/scenarios { Peers, start_command, wait }
+import server/scenarios { Peers, wait }
 import /src/main { with_checks }
 import ./fake_services { FakeServices, Scripted }
 import ./report_model {
   FewDrawn, lines_about_checks, model_end_ms, model_lines, model_status, script_of,
 }
+import ./steps { start_for, stop }
 
 with scenarios
 with Peers = FakeServices {}
@@ -22,13 +23,11 @@ test "a signal stops the calls at once, and the report keeps the answers so far"
     Scripted { id: "last", needs: ["in-flight", "bad"] },
   ]
   with_checks(script, () => {
-    process = start_command("plan checks --parallel 2 --attempts 9")
-    wait(2s)
+    process = start_for(2s, "plan checks --parallel 2 --attempts 9")
     calls = Peers.asked.size
-    process.signal(signal)
-    expect process.wait_for_exit(100ms) == Int(signal.exit_code())
+    stopped = stop(process, signal)
     expect Peers.asked.size == calls
-    expect process.stdout() == """
+    expect stopped.stdout == """
       Stow plan checks for Petrel
 
       passed       good (lashing, bay 2)
@@ -56,11 +55,8 @@ test "whenever a signal comes, the report has just the answers that came before 
   signal_ms = 500 + 1_000 * Sim.below(3)
   late = script.filter(check => model_end_ms(script, check) > signal_ms).map(check => check.id)
   with_checks(script, () => {
-    process = start_command("plan checks --parallel 9 --attempts 1 --timeout 3s")
-    wait(1ms * signal_ms)
-    process.signal(:term)
-    expect process.wait_for_exit(100ms) == 143
-    expect lines_about_checks(process.stdout()) == model_lines(script, late)
+    process = start_for(1ms * signal_ms, "plan checks --parallel 9 --attempts 1 --timeout 3s")
+    expect lines_about_checks(stop(process, :term).stdout) == model_lines(script, late)
 
     wait(1m)
     sent = script.filter(check => model_status(script, check, late) != "skipped")
@@ -70,10 +66,7 @@ test "whenever a signal comes, the report has just the answers that came before 
 
 test "a signal also stops the workers that have nothing to do" {
   with_checks([Scripted { id: "a", conduct: :hangs }], () => {
-    process = start_command("plan checks --attempts 1")
-    wait(1s)
-    process.signal(:int)
-    expect process.wait_for_exit(100ms) == 130
-    expect process.stdout().ends_with("Result: inconclusive (1 interrupted)\n")
+    stopped = stop(start_for(1s, "plan checks --attempts 1"))
+    expect stopped.stdout.ends_with("Result: inconclusive (1 interrupted)\n")
   })
 }

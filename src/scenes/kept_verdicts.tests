@@ -6,7 +6,7 @@ import server/scenarios {
 import /src/main { with_checks }
 import ./fake_services { FakeServices, Scripted }
 import ./report_model { FewDrawn, lines_about_checks, model_lines, model_status, script_of }
-import ./steps { expect_run, keeping, rescript, stow, stow_example }
+import ./steps { expect_run, keeping, rescript, start_for, stop, stow, stow_example }
 
 with scenarios
 with Peers = FakeServices {}
@@ -73,13 +73,11 @@ test "after an outage and an interrupt, only what got no verdict is asked again"
     expect expect_run(0, ["w1", "w2", "l2"], command).exit_code == 3
 
     rescript([Scripted { ..w1, conduct: :hangs }] + others + [g])
-    process = start_command(command)
-    wait(2s)
-    process.signal(:int)
-    expect process.wait_for_exit(1s) == 130 and Peers.take_asked() == ["g", "w1"]
-    expect process.stdout().contains("interrupted  w1 ")
-    expect process.stdout().ends_with("Result: inconclusive (3 passed, 1 interrupted)\n")
-    expect process.stderr() == "stowcheck: 2 reused, 2 asked\n"
+    stopped = stop(start_for(2s, command), limit: 1s)
+    expect Peers.take_asked() == ["g", "w1"]
+    expect stopped.stdout.contains("interrupted  w1 ")
+    expect stopped.stdout.ends_with("Result: inconclusive (3 passed, 1 interrupted)\n")
+    expect stopped.stderr == "stowcheck: 2 reused, 2 asked\n"
 
     rescript([w1] + others + [g])
     expect expect_run(3, ["w1"], command).exit_code == 0
@@ -139,11 +137,8 @@ test "a kept pass doesn't count behind a check that didn't pass, but it stays in
 
 test "a check that's still waiting for a place at a signal doesn't count as asked" {
   with_checks(["a", "b"].map(id => Scripted { id, conduct: :hangs }), () => {
-    process = start_command("{keeping} --parallel 1")
-    wait(1s)
-    process.signal(:term)
-    expect process.wait_for_exit(1s) == 143
-    expect process.stderr() == "stowcheck: 0 reused, 1 asked\n"
+    stopped = stop(start_for(1s, "{keeping} --parallel 1"), :term, limit: 1s)
+    expect stopped.stderr == "stowcheck: 0 reused, 1 asked\n"
   })
 }
 
@@ -201,27 +196,24 @@ test "if the answers can't be saved, the report and the exit code stay" {
 
 test "a signal during a slow save loses neither the answers nor the report" {
   with_checks([Scripted { id: "a", delay_ms: 1_000 }], () => {
-    process = start_command(keeping)
-    wait(500ms)
+    process = start_for(500ms, keeping)
     scenarios.set_disk_fault(:slow(300ms))
     wait(700ms)
     expect read_file("kept.json") is none
-    process.signal(:int)
-    expect process.wait_for_exit(5s) == 130 and Peers.take_asked() == ["a"]
-    expect process.stdout().ends_with("Result: passed (1 passed)\n")
+    stopped = stop(process, limit: 5s)
+    expect Peers.take_asked() == ["a"]
+    expect stopped.stdout.ends_with("Result: passed (1 passed)\n")
     _ = expect_run(1, [])
   })
 }
 
 test "after a signal, a disk that's too slow to save doesn't cost the report" {
   with_checks([Scripted { id: "a", conduct: :hangs }], () => {
-    process = start_command(keeping)
-    wait(1s)
+    process = start_for(1s, keeping)
     scenarios.set_disk_fault(:slow(1m))
-    process.signal(:int)
-    expect process.wait_for_exit(10s) == 130
-    expect process.stdout().ends_with("Result: inconclusive (1 interrupted)\n")
-    expect process.stderr().contains("can't save the answers")
+    stopped = stop(process, limit: 10s)
+    expect stopped.stdout.ends_with("Result: inconclusive (1 interrupted)\n")
+    expect stopped.stderr.contains("can't save the answers")
   })
 }
 

@@ -1,11 +1,9 @@
 // Runs that use one answers file at the same time.
 import sim
-import server/scenarios {
-  Peers, move_clock, read_file, run_command, start_command, wait, write_file,
-}
+import server/scenarios { Peers, move_clock, read_file, run_command, start_command, write_file }
 import /src/main { with_checks }
 import ./fake_services { Conduct, FakeServices, Scripted }
-import ./steps { expect_run, keeping, two_bays, with_two_bays, write_checks }
+import ./steps { expect_run, keeping, start_for, stop, two_bays, with_two_bays, write_checks }
 
 with scenarios
 with Peers = FakeServices {}
@@ -13,8 +11,7 @@ with Peers = FakeServices {}
 // Starts a run whose call about w6 is held for 5 s, and returns once its calls have come.
 fn start_slow(command: Str, asked: List<Text> = ["w6"]) -> scenarios.HostProcess {
   Peers.follow(two_bays(w6_ms: 5_000))
-  slow = start_command(command)
-  wait(1s)
+  slow = start_for(1s, command)
   expect Peers.take_asked() == asked
   slow
 }
@@ -110,8 +107,7 @@ test "a run that's interrupted adds its verdicts to the others'" {
     slow = start_slow(keeping, ["w2", "w6"])
     Peers.follow(two_bays())
     _ = expect_run(0, ["w6"], "{keeping} --bay 6")
-    slow.signal(:int)
-    expect slow.wait_for_exit(1s) == 130
+    _ = stop(slow, limit: 1s)
     _ = expect_run(2, [])
   })
 }
@@ -120,8 +116,7 @@ test "a run that's killed before it saves forgets nothing" {
   with_two_bays(() => {
     _ = expect_run(0, ["w2", "w6"])
     slow = start_slow("{keeping} --max-age 0s", ["w2", "w6"])
-    slow.signal(:kill)
-    expect slow.wait_for_exit(1s) == 137
+    _ = stop(slow, :kill, limit: 1s)
     _ = expect_run(2, [])
   })
 }

@@ -1,6 +1,9 @@
 // The steps that scenes on several subjects take.
 import json
-import server/scenarios { CommandResult, Peers, run_command, write_file }
+import unix
+import server/scenarios {
+  CommandResult, HostProcess, Peers, run_command, start_command, wait, write_file,
+}
 import /src/main { with_checks }
 import /src/plan { Bay, Container, Plan }
 import ./fake_services { ChecksFile, Conduct, FakeServices, Scripted }
@@ -44,6 +47,25 @@ pub fn expect_run(reused: Int, asked: List<Text>, command: Str = keeping) -> Com
   expect Peers.take_asked() == asked.sorted()
   expect finished.stderr == "stowcheck: {reused} reused, {asked.size} asked\n"
   finished
+}
+
+// Sends the signal, and expects the run to end by it within `limit`.
+pub fn stop(
+  process: HostProcess,
+  signal: unix.SignalKind = :int,
+  limit: Duration = 100ms,
+) -> CommandResult {
+  exit_code = Int(signal.exit_code())
+  process.signal(signal)
+  expect process.wait_for_exit(limit) == exit_code
+  CommandResult { exit_code, stdout: process.stdout(), stderr: process.stderr() }
+}
+
+// Starts the command, and returns once it has run for this long.
+pub fn start_for(time: Duration, command: Str) -> HostProcess {
+  process = start_command(command)
+  wait(time)
+  process
 }
 
 pub fn two_bays(w2: Conduct = :passes, w2_ms: Int = 0, w6_ms: Int = 0) -> List<Scripted> {

@@ -1,11 +1,11 @@
 // How many checks run at once, their time limits, and what slow or faulty services change.
 import sim
-import server/scenarios { Peers, run_command, set_peer, start_command, wait }
+import server/scenarios { Peers, run_command, set_peer, wait }
 import /src/checklist { Kind }
 import /src/main { with_checks }
 import ./fake_services { FakeServices, Scripted }
 import ./report_model { FewDrawn, lines_about_checks, model_lines, model_status, script_of }
-import ./steps { stow }
+import ./steps { start_for, stop, stow }
 
 with scenarios
 with Peers = FakeServices {}
@@ -13,8 +13,7 @@ with Peers = FakeServices {}
 test "as many checks run at once as --parallel allows" {
   script = List.filled_by(7, index => Scripted { id: "c{index}", delay_ms: 2_000 })
   with_checks(script, () => {
-    process = start_command("plan checks --parallel 3")
-    wait(1s)
+    process = start_for(1s, "plan checks --parallel 3")
     expect Peers.asked.size == 3
     wait(2s)
     expect Peers.asked.size == 6
@@ -30,8 +29,7 @@ test "by default, 8 checks run at once for each service" {
   })
 
   with_checks(script, () => {
-    process = start_command("plan checks")
-    wait(1s)
+    process = start_for(1s, "plan checks")
     expect Peers.asked.size == 16 and Peers.asked_at(:segregation).size == 8
     expect process.wait_for_exit(4s) == 0
   })
@@ -42,18 +40,15 @@ test "a service that hangs takes none of the other one's places" {
   healthy = ["w1", "w2", "w3"].map(id => Scripted { id, kind: :stack_weight, delay_ms: 100 })
   with_checks(hung + healthy + [Scripted { id: "l1", needs: ["w3"], delay_ms: 100 }], () => {
     stow([(2, [[]])])
-    process = start_command("plan checks --parallel 2")
-    wait(2s)
-    process.signal(:int)
-    expect process.wait_for_exit(100ms) == 130
+    stopped = stop(start_for(2s, "plan checks --parallel 2"))
     expect Peers.asked.sorted() == ["g1", "g2", "l1", "w1", "w2", "w3"]
 
     // A third call is sent only when one of the first two has been answered.
     weighed = Peers.asked_at(:stack_weight)
     expect weighed[2] - weighed[0] >= 100ms
-    for id in ["g1", "g2", "g3"] { expect process.stdout().contains("interrupted  {id} ") }
+    for id in ["g1", "g2", "g3"] { expect stopped.stdout.contains("interrupted  {id} ") }
 
-    expect process.stdout().ends_with("\n\nResult: inconclusive (4 passed, 3 interrupted)\n")
+    expect stopped.stdout.ends_with("\n\nResult: inconclusive (4 passed, 3 interrupted)\n")
   })
 }
 
@@ -90,8 +85,7 @@ test "a slow check holds up only those that need it" {
     Scripted { id: "after-quick", needs: ["quick"] },
   ]
   with_checks(script, () => {
-    process = start_command("plan checks")
-    wait(1s)
+    process = start_for(1s, "plan checks")
     expect Peers.asked.sorted() == ["after-quick", "quick", "slow"]
     expect process.wait_for_exit(5s) == 0
     expect run_command("plan checks --timeout 4s").stdout.contains("root cause: slow (timed out)")
