@@ -1,13 +1,11 @@
-fn one_bay() -> Plan {
-  Plan { vessel: "Petrel", bays: [plan.Bay { number: 2, containers: [] }] }
-}
+import ./helpers { one_bay_plan }
 
 fn entry(id: Name, take needs: List<Name> = []) -> Entry {
   Entry { id, kind: :lashing, bay: 2, needs }
 }
 
 fn parse_entries(take checks: List<Entry>) -> Checklist {
-  parse(json.encode(ChecksFile { checks }), one_bay())
+  parse(json.encode(ChecksFile { checks }), one_bay_plan())
 }
 
 test "checks keep their order, except that prerequisites move ahead" {
@@ -48,7 +46,7 @@ test "an unknown kind or field is refused" {
     `{"checks": [{"id": "a", "kind": "stability", "bay": 2}]}`,
     `{"checks": [{"id": "a", "kind": "lashing", "bay": 2, "need": ["b"]}]}`,
   )
-  expect parse(source, one_bay()) fails json.Error { .. }
+  expect parse(source, one_bay_plan()) fails json.Error { .. }
 }
 
 // There are few checks, so that the generated prerequisites often form chains and cycles.

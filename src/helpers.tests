@@ -1,5 +1,11 @@
 import ./checklist { Check, Checklist, Kind }
 import ./outcome { Outcome }
+import ./plan { Bay, Plan }
+
+// A ship with just bay 2, which is empty.
+pub fn one_bay_plan() -> Plan {
+  Plan { vessel: "Petrel", bays: [Bay { number: 2, containers: [] }] }
+}
 
 // Makes checks c0, c1 and so on, with these prerequisites.
 pub fn checklist_of(needs: [List<Size>]) -> Checklist {

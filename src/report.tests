@@ -1,11 +1,7 @@
-import ./helpers { checklist_of }
-
-fn empty_ship() -> Plan {
-  Plan { vessel: "Petrel", bays: [plan.Bay { number: 2, containers: [] }] }
-}
+import ./helpers { checklist_of, one_bay_plan }
 
 fn full_report(list: Checklist, outcomes: [Outcome]) -> Text {
-  render(empty_ship(), list, Choice {}, list, outcomes)
+  render(one_bay_plan(), list, Choice {}, list, outcomes)
 }
 
 fn full_verdict(outcomes: [Outcome]) -> Verdict {

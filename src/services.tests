@@ -1,4 +1,5 @@
 import sim
+import ./helpers { one_bay_plan }
 
 fn pass() -> web.SendResult { web.reply(200, `{"check": "a", "verdict": "passed"}`) }
 
@@ -21,8 +22,7 @@ fn ask(kind: Kind, max_attempts: Attempts) -> Outcome? {
     max_attempts,
   }
 
-  stow_plan = Plan { vessel: "Petrel", bays: [plan.Bay { number: 2, containers: [] }] }
-  both.run(stow_plan, Check { id: "a", kind, bay: 2, needs: [] })
+  both.run(one_bay_plan(), Check { id: "a", kind, bay: 2, needs: [] })
 }
 
 // Runs one check against a service that gives these replies.

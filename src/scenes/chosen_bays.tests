@@ -4,7 +4,7 @@ import server/scenarios { CommandResult, Peers, move_clock, read_file, run_comma
 import /src/main { with_checks }
 import ./fake_services { Conduct, FakeServices, Scripted }
 import ./report_model {
-  FewDrawn, lines_about_checks, model_is_behind, model_lines_about, model_status, script_of,
+  FewSketches, lines_about_checks, model_is_behind, model_lines_about, model_status, script_of,
 }
 import ./steps { expect_run, keeping, start_for, stop, stow, stow_example }
 
@@ -107,7 +107,7 @@ test "a prerequisite that fails in another bay is a root cause, and the chosen b
   })
 }
 
-test "with --bay, the calls, the report and the exit code match the model" (drawn: FewDrawn) {
+test "with --bay, the calls, the report and the exit code match the model" (drawn: FewSketches) {
   script = script_of(drawn).map(check => Scripted { ..check, bay: Sim.below(4) })
   bays = [0, 1].map(_ => script[Sim.below(script.size)].bay)
   listed = script.filter(check => bays.has(check.bay))

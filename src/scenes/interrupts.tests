@@ -5,7 +5,7 @@ import server/scenarios { Peers, wait }
 import /src/main { with_checks }
 import ./fake_services { FakeServices, Scripted }
 import ./report_model {
-  FewDrawn, lines_about_checks, model_end_ms, model_lines, model_status, script_of,
+  FewSketches, lines_about_checks, model_end_ms, model_lines, model_status, script_of,
 }
 import ./steps { start_for, stop }
 
@@ -46,7 +46,7 @@ test "a signal stops the calls at once, and the report keeps the answers so far"
 }
 
 test "whenever a signal comes, the report has just the answers that came before it" (
-  drawn: FewDrawn,
+  drawn: FewSketches,
 ) {
   // Answers come on whole seconds, and the signal between two. The last check keeps the run going.
   var script =

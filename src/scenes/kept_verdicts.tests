@@ -5,7 +5,7 @@ import server/scenarios {
 }
 import /src/main { with_checks }
 import ./fake_services { FakeServices, Scripted }
-import ./report_model { FewDrawn, lines_about_checks, model_lines, model_status, script_of }
+import ./report_model { FewSketches, lines_about_checks, model_lines, model_status, script_of }
 import ./steps { expect_run, keeping, rescript, start_for, stop, stow, stow_example }
 
 with scenarios
@@ -142,7 +142,9 @@ test "a check that's still waiting for a place at a signal doesn't count as aske
   })
 }
 
-test "whatever an earlier run kept, the report is the same as without --answers" (drawn: FewDrawn) {
+test "whatever an earlier run kept, the report is the same as without --answers" (
+  drawn: FewSketches,
+) {
   script = script_of(drawn)
 
   // In the earlier run nothing is skipped, and some calls get no verdict.

@@ -1,21 +1,28 @@
 // A model of the report, and generated checks to try it on. It follows the spec's words, and calls
 // none of the code.
-import /src/checklist { Kind }
+import /src/checklist { Check }
+import /src/helpers { Sketch, sketched_checklist }
+import /src/outcome { Outcome }
 import ./fake_services { Conduct, Scripted }
 
-// A generated check. `picks` choose its prerequisites among the earlier ones.
-pub data Drawn { kind: Kind, picks: (u8?, u8?), trouble: Conduct?, delay_ms: u8 }
-pub type FewDrawn = List<Drawn> where 1 <= it.size <= 8
+// Generated checks, each with its service's delay in milliseconds.
+pub type FewSketches = List<(Sketch, u8)> where 1 <= it.size <= 8
 
-pub fn script_of(drawn: [Drawn]) -> List<Scripted> {
-  List.filled_by(drawn.size, index => {
-    Drawn { kind, picks, trouble, delay_ms } = drawn[index]
-    var needs = List<Text>()
-    for pick in [picks.0, picks.1] {
-      if index > 0 and pick is some(number) { needs.push("c{Int(number) % index}") }
-    }
+table conduct_for(ending: Outcome) -> Conduct {
+  :passed                   => :passes
+  :failed(_)                => :finds_fault
+  :timed_out or :unfinished => :hangs
+  :unavailable              => :is_busy
+  :error(_)                 => :refuses
+}
 
-    Scripted { id: "c{index}", kind, needs, conduct: trouble else :passes, delay_ms }
+pub fn script_of(drawn: FewSketches) -> List<Scripted> {
+  checks = sketched_checklist(drawn.map(((sketch, _)) => sketch)).checks
+  List.filled_by(checks.size, index => {
+    (sketch, delay_ms) = drawn[index]
+    Check { id, kind, bay, needs } = checks[index]
+    need_ids = needs.map(need => Text(checks[need].id))
+    Scripted { id, kind, bay, needs: need_ids, conduct: conduct_for(sketch.outcome()), delay_ms }
   })
 }
 

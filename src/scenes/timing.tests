@@ -4,7 +4,7 @@ import server/scenarios { Peers, run_command, set_peer, wait }
 import /src/checklist { Kind }
 import /src/main { with_checks }
 import ./fake_services { FakeServices, Scripted }
-import ./report_model { FewDrawn, lines_about_checks, model_lines, model_status, script_of }
+import ./report_model { FewSketches, lines_about_checks, model_lines, model_status, script_of }
 import ./steps { start_for, stop, stow }
 
 with scenarios
@@ -132,7 +132,7 @@ test "the report is the same whether the failure or the timeout comes first" {
 }
 
 test "the report matches a simple model, whatever the delays and the number of workers" (
-  drawn: FewDrawn,
+  drawn: FewSketches,
 ) {
   script = script_of(drawn)
   with_checks(script, () => {
