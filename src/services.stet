@@ -1,10 +1,10 @@
 // Calls the two services, with a time limit on each attempt and retries after temporary errors.
 import cores
-import json
 import semaphore { Semaphore }
 import system
 import tasks
 import web
+import ./attempt { classify, is_failure, is_pass, is_timeout }
 import ./checklist { Check, Kind, Service }
 import ./outcome { Outcome }
 import ./plan { Plan }
@@ -15,8 +15,6 @@ const max_delay = 8s
 
 // A service that asks for a longer wait than this counts as unavailable.
 const max_retry_after = 60s
-
-const byte_order_mark = "\u{feff}"
 
 pub type Attempts = Int where it >= 1, "must be at least 1"
 
@@ -40,30 +38,6 @@ fn Turnstiles.handle(
   request: semaphore.Request,
 ) -> semaphore.Response {
   @by_service[Int(service)].handle(request)
-}
-
-// How one attempt ended. Only a settled one isn't worth repeating.
-type Attempt = settled(Outcome) | timed_out | temporary_error
-
-// Whether this is a whole 200 response which says that the check with this id passed.
-spec fn is_pass(sent: web.SendResult, id: Str) -> Bool {
-  sent is :response(response)
-    and response.status == 200
-    and not response.truncated
-    and protocol.says_passed(response.body, id)
-}
-
-// Whether it's one which says that the check failed.
-spec fn is_failure(sent: web.SendResult, id: Str) -> Bool {
-  sent is :response(response)
-    and response.status == 200
-    and not response.truncated
-    and protocol.says_failed(response.body, id)
-}
-
-// Whether the time ran out while connecting, waiting for a status or reading a 200's body.
-spec fn is_timeout(sent: web.SendResult) -> Bool {
-  sent is :timed_out | :not_sent(:timed_out) | :truncated(200, :timed_out | :stalled | :out_of_time)
 }
 
 // Asks the check's service about it. If the task is canceled, the outcome is `:unfinished`, or none
@@ -104,9 +78,9 @@ pub fn Services.run(self, stow_plan: Plan, check: Check) -> Outcome? {
   claim before web.Client.send(service, _, _) { service.network?.reuse is some(:never) }
 
   var has_timed_out = false, delay = first_delay
-  for attempt in 1..=@max_attempts {
+  for number in 1..=@max_attempts {
     // A retry waits for its turn too, since many may be due at once.
-    question = prepare(stow_plan, check) else return if attempt == 1 { none } else { :unfinished }
+    question = prepare(stow_plan, check) else return if number == 1 { none } else { :unfinished }
     sent = @send(check.kind, question)
     match classify(sent, check.id) {
       :settled(ending) => return ending
@@ -115,10 +89,10 @@ pub fn Services.run(self, stow_plan: Plan, check: Check) -> Outcome? {
     }
 
     problem = system.unquoted_line(sent.describe())
-    Log.line("stowcheck: {check.id}: attempt {attempt} of {@max_attempts}: {problem}")
+    Log.line("stowcheck: {check.id}: attempt {number} of {@max_attempts}: {problem}")
 
     asked_wait = retry_after(sent) else 0s
-    if attempt == @max_attempts or asked_wait > max_retry_after { break }
+    if number == @max_attempts or asked_wait > max_retry_after { break }
     if tasks.sleep(max(with_jitter(delay), asked_wait)) is not :woke { return :unfinished }
     delay = min(delay * 2, max_delay)
   }
@@ -179,56 +153,6 @@ fn Services.send(self, kind: Kind, question: Str) -> web.SendResult {
     :lashing => service.send("/checks/lashing", call)
     :segregation => service.send("/checks/segregation", call)
   }
-}
-
-fn classify(sent: web.SendResult, id: Str) -> Attempt {
-  claim (result is :settled(:passed)) == is_pass(sent, id)
-  claim (result is :settled(:failed(_))) == is_failure(sent, id)
-  claim (result is :timed_out) == is_timeout(sent)
-  claim result is not :settled(:timed_out | :unavailable)
-
-  // A status other than 200 means the same, whatever became of the rest of its response.
-  claim if sent is not :canceled(_) and sent.status() is some(status) and status != 200 {
-    if is_temporary(status) { result is :temporary_error } else { result is :settled(:error(_)) }
-  }
-
-  match sent {
-    :canceled(_) => :settled(:unfinished)
-    :response(response) if response.status != 200 => classify_status(response.status)
-    :truncated(status, _) | :too_large(status, _) if status != 200 => classify_status(status)
-    :response(response) => classify_answer(response, id)
-    :timed_out | :not_sent(:timed_out) => :timed_out
-    :truncated(_, :timed_out | :stalled | :out_of_time) => :timed_out
-    :not_sent(reason) if reason.is_lasting() => :settled(:error(sent.describe()))
-    :not_sent(_) | :lost(_) | :truncated(_, _) => :temporary_error
-    :too_large(_, _) | :invalid(_) => :settled(:error(sent.describe()))
-  }
-}
-
-fn classify_answer(response: web.Response, id: Str) -> Attempt {
-  if response.truncated {
-    return :settled(:error("the answer is too large or incomplete"))
-  }
-
-  answer = protocol.read_answer(response.body, id)
-  if answer is :error(_) and was_cut_off(response) { :temporary_error } else { :settled(answer) }
-}
-
-fn classify_status(status: u16) -> Attempt {
-  if is_temporary(status) { return :temporary_error }
-  :settled(:error("the service responded with status {status}"))
-}
-
-fn is_temporary(status: u16) -> Bool { status is 408 | 429 | 500 | 502 | 503 | 504 }
-
-// If a body has no stated length, a broken connection only shows in a JSON object that doesn't end.
-fn was_cut_off(response: web.Response) -> Bool {
-  if not response.maybe_truncated { return false }
-
-  text = response.body.trim_partial_char().utf8_lossy()
-  start = text.trim_prefix(byte_order_mark).trim_start()
-  if not start.starts_with("\{") { return start.is_empty() }
-  json.complete_partial(start) is some(closed) and not start.starts_with(closed)
 }
 
 fn retry_after(sent: web.SendResult) -> Duration? {

@@ -1,15 +1,11 @@
 import sim
+import ./attempt { each_answer, unsized }
 import ./helpers { one_bay_plan }
 
 fn pass() -> web.SendResult { web.reply(200, `{"check": "a", "verdict": "passed"}`) }
 
 fn busy(seconds: Str) -> web.SendResult {
   :response(web.Response { status: 429, headers: web.Headers.of([("retry-after", seconds)]) })
-}
-
-// A 200 response with no stated length, whose body ended when its connection closed.
-fn unsized(body: [u8]) -> web.SendResult {
-  :response(web.Response { status: 200, body, maybe_truncated: true })
 }
 
 data Trial { ending: Outcome, urls: List<Text>, elapsed: Duration }
@@ -115,33 +111,10 @@ test "a status other than 200 decides, even if the rest of its response is broke
   expect trial([:too_large(503, :headers), pass()]).ending == :passed
 }
 
-// An answer, for this check or another, in each of the ways that a service might lay it out.
-fn each_answer(violations: List<Text>) -> Text {
-  answer = json.object()
-    .put("check", each("a", "b"))
-    .put("took_ms", -1.5)
-    .put("is_cached", true)
-    .put("verdict", "failed")
-    .put("violations", violations)
-    .finish()
-  each("", " \n", "\u{feff}") + each(answer, json.pretty(answer))
-}
-
 test "a body that wasn't cut off means the same with or without a stated length" (text: Text) {
   // No more bytes could turn any of these into an answer, if it isn't one already.
   body = each(each("<", "OK", "[", `"`, `{'check': 'a'}`, `{"check": a}`), each_answer([])) + text
   expect trial([unsized(body), pass()]) == trial([web.reply(200, body), pass()])
-}
-
-type ShortText = Text where it.size <= 20
-
-test "an answer with no stated length is tried again, wherever it's cut off" (
-  violation: ShortText,
-) {
-  body = each_answer([violation]).into_bytes()
-  for size in 0..body.size {
-    expect classify(unsized(body[..size]), "a") is :temporary_error
-  }
 }
 
 test "a check that runs out of attempts has timed out if any of them did" {
