@@ -1,11 +1,12 @@
 // Runs the checks in parallel, each as soon as it's ready and its service has a free place.
 import tasks
+import ./call_queue { CallQueue, Permits }
 import ./causes { is_possible }
 import ./checklist { Checklist, Service }
 import ./outcome { Outcome }
 import ./plan { Plan }
 import ./schedule { Results, Schedule }
-import ./services { Services, Turns, Turnstiles }
+import ./services { Services }
 
 // How many checks may run at once for each service. NOTES.md says how many open files that takes.
 pub type Parallelism = Int where 1 <= it <= 256
@@ -37,7 +38,7 @@ pub fn run_checks(
   claim never uses Board.finish except [run_next]
 
   changed = tasks.Notify.new()
-  with Board = Schedule(list, places, kept), Turns = Turnstiles() {
+  with Board = Schedule(list, places, kept), CallQueue = Permits() {
     // With a worker for every place, a free place always has a free worker.
     workers = places * Service.all.size
     tasks.each_index(workers, _ => while run_next(both, stow_plan, list, changed) {})

@@ -1,14 +1,12 @@
 // Calls the two services, with a time limit on each attempt and retries after temporary errors.
-import cores
-import semaphore { Semaphore }
 import system
 import tasks
 import web
 import ./attempt { classify, is_failure, is_pass, is_timeout }
+import ./call_queue { prepare }
 import ./checklist { Check, Kind, Service }
 import ./outcome { Outcome }
 import ./plan { Plan }
-import ./protocol
 
 const first_delay = 500ms
 const max_delay = 8s
@@ -23,21 +21,6 @@ pub data Services {
   dangerous_goods: web.Site,
   timeout: Duration,  // for each attempt
   max_attempts: Attempts,
-}
-
-// Each service's calls are prepared one at a time, and then run side by side.
-pub shared port Turns = Turnstiles { handle }
-
-pub type Turnstiles { by_service: [Semaphore; 2] }
-
-pub fn Turnstiles.new() -> Turnstiles { Turnstiles { by_service: [Semaphore(1), Semaphore(1)] } }
-
-fn Turnstiles.handle(
-  edit self,
-  service: Service,
-  request: semaphore.Request,
-) -> semaphore.Response {
-  @by_service[Int(service)].handle(request)
 }
 
 // Asks the check's service about it. If the task is canceled, the outcome is `:unfinished`, or none
@@ -79,7 +62,7 @@ pub fn Services.run(self, stow_plan: Plan, check: Check) -> Outcome? {
 
   var has_timed_out = false, delay = first_delay
   for number in 1..=@max_attempts {
-    // A retry waits for its turn too, since many may be due at once.
+    // A retry joins the queue too, since many may be due at once.
     question = prepare(stow_plan, check) else return if number == 1 { none } else { :unfinished }
     sent = @send(check.kind, question)
     match classify(sent, check.id) {
@@ -98,26 +81,6 @@ pub fn Services.run(self, stow_plan: Plan, check: Check) -> Outcome? {
   }
 
   if has_timed_out { :timed_out } else { :unavailable }
-}
-
-// Returns the question once its call may begin, or none if the task is canceled.
-//
-// A signal is noticed only while tasks wait. Without turns, all of the checks that became ready
-// together would begin their calls first, and each would spend its time on sending the others'.
-fn prepare(stow_plan: Plan, check: Check) -> Text? {
-  semaphore.with_permit_from(
-    request => Turns.handle(check.kind.service, request),
-    () => {
-      // The calls in flight share this thread, and their time is running.
-      question = try cores.compute(() => protocol.question(stow_plan, check))
-
-      // That doesn't wait if the question is small.
-      _ = tasks.sleep(0s)
-      if tasks.is_canceled() { none } else { some(question) }
-    },
-  ) catch tasks.CancelReason(_) {
-    none
-  }
 }
 
 fn Services.site(self, service: Service) -> web.Site {

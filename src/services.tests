@@ -1,5 +1,7 @@
+import semaphore
 import sim
 import ./attempt { each_answer, unsized }
+import ./call_queue { CallQueue, Permits }
 import ./helpers { one_bay_plan }
 
 fn pass() -> web.SendResult { web.reply(200, `{"check": "a", "verdict": "passed"}`) }
@@ -30,7 +32,7 @@ fn trial(
   sim.set_max_delay(0ms)
   started = Clock.monotonic()
   var http = web.FakeHttp { replies }
-  ending = with Http = edit http, Turns = Turnstiles() {
+  ending = with Http = edit http, CallQueue = Permits() {
     ask(kind, max_attempts) else panic("it wasn't asked")
   }
 
@@ -137,11 +139,11 @@ test "a canceled call leaves the check unfinished" {
   expect trial([:timed_out, :canceled(200), pass()]).ending == :unfinished
 }
 
-test "a check waits for just its own service's turn, and isn't asked if it's canceled first" {
+test "a check waits in just its own service's queue, and isn't asked if it's canceled first" {
   (kind, expected) = each<(Kind, Outcome?)>((:segregation, none), (:lashing, some(:passed)))
-  with Http = web.FakeHttp { replies: [pass()] }, Turns = Turnstiles() {
+  with Http = web.FakeHttp { replies: [pass()] }, CallQueue = Permits() {
     ending = semaphore.with_permit_from(
-      request => Turns.handle(:dangerous_goods, request),
+      request => CallQueue.handle(:dangerous_goods, request),
       () => tasks.limit_waits(1m, () => ask(kind, 3)),
     )
     expect ending == expected and Http.sent.is_empty() == (ending is none)
