@@ -5,6 +5,7 @@ import ./causes { is_possible }
 import ./checklist { Checklist, Service }
 import ./outcome { Outcome }
 import ./plan { Plan }
+import ./retries
 import ./schedule { Results, Schedule }
 import ./services { Services }
 
@@ -48,11 +49,11 @@ pub fn run_checks(
 
 // Gives the next check its turn. Returns false if this worker has nothing more to do.
 fn run_next(both: Services, stow_plan: Plan, list: Checklist, changed: tasks.Notify) -> Bool {
-  claim never uses network except [Services.run]
+  claim never uses network except [retries.ask]
 
   // It asks about just the check that was handed out, and only once.
-  claim Board.start_next.calls.size <= 1 and Services.run.calls.size <= 1
-  claim before Services.run(asked, asked_plan, check) {
+  claim Board.start_next.calls.size <= 1 and retries.ask.calls.size <= 1
+  claim before retries.ask(asked, asked_plan, check) {
     last Board.start_next returned some(index)
       and list.checks.get(index) == check
       and asked == both
@@ -63,15 +64,17 @@ fn run_next(both: Services, stow_plan: Plan, list: Checklist, changed: tasks.Not
   claim before Board.finish(index, ending, _) {
     last Board.start_next returned some(started)
       and started == index
-      and last Services.run returned some(given)
+      and last retries.ask returned :asked(given)
       and given == ending
   }
 
-  claim after Board.start_next returned some(_) { Services.run called }
-  claim after Services.run returned some(_) { Board.finish called }
+  claim after Board.start_next returned some(_) { retries.ask called }
+  claim after retries.ask returned :asked(_) { Board.finish called }
 
   index = wait_for_next(changed) else return false
-  ending = both.run(stow_plan, list.checks[index]) else return false
+
+  // A check that a signal stopped before its first call isn't recorded, or it would count as asked.
+  :asked(ending) = retries.ask(both, stow_plan, list.checks[index]) else return false
   Board.finish(index, ending, Clock.now())
   changed.wake_all()
   true

@@ -2,7 +2,9 @@ import semaphore
 import sim
 import ./attempt { each_answer, unsized }
 import ./call_queue { CallQueue, Permits }
+import ./checklist { Kind }
 import ./helpers { one_bay_plan }
+import ./services { Attempts }
 
 fn pass() -> web.SendResult { web.reply(200, `{"check": "a", "verdict": "passed"}`) }
 
@@ -12,7 +14,7 @@ fn busy(seconds: Str) -> web.SendResult {
 
 data Trial { ending: Outcome, urls: List<Text>, elapsed: Duration }
 
-fn ask(kind: Kind, max_attempts: Attempts) -> Outcome? {
+fn ask_about(kind: Kind, max_attempts: Attempts) -> Inquiry {
   both = Services {
     weight_lashing: web.site("https://weight.example"),
     dangerous_goods: web.site("https://goods.example"),
@@ -20,7 +22,7 @@ fn ask(kind: Kind, max_attempts: Attempts) -> Outcome? {
     max_attempts,
   }
 
-  both.run(one_bay_plan(), Check { id: "a", kind, bay: 2, needs: [] })
+  ask(both, one_bay_plan(), Check { id: "a", kind, bay: 2, needs: [] })
 }
 
 // Runs one check against a service that gives these replies.
@@ -33,7 +35,8 @@ fn trial(
   started = Clock.monotonic()
   var http = web.FakeHttp { replies }
   ending = with Http = edit http, CallQueue = Permits() {
-    ask(kind, max_attempts) else panic("it wasn't asked")
+    :asked(outcome) = ask_about(kind, max_attempts) else panic("it wasn't asked")
+    outcome
   }
 
   Trial {
@@ -140,12 +143,28 @@ test "a canceled call leaves the check unfinished" {
 }
 
 test "a check waits in just its own service's queue, and isn't asked if it's canceled first" {
-  (kind, expected) = each<(Kind, Outcome?)>((:segregation, none), (:lashing, some(:passed)))
+  (kind, expected) = each((Kind.segregation, Inquiry.not_asked), (:lashing, :asked(:passed)))
   with Http = web.FakeHttp { replies: [pass()] }, CallQueue = Permits() {
-    ending = semaphore.with_permit_from(
+    inquiry = semaphore.with_permit_from(
       request => CallQueue.handle(:dangerous_goods, request),
-      () => tasks.limit_waits(1m, () => ask(kind, 3)),
+      () => tasks.limit_waits(1m, () => ask_about(kind, 3)),
     )
-    expect ending == expected and Http.sent.is_empty() == (ending is none)
+    expect inquiry == expected and Http.sent.is_empty() == (inquiry is :not_asked)
+  }
+}
+
+test "a check that's canceled while its retry is in the queue still counts as asked" {
+  with Http = web.FakeHttp { replies: [web.reply(503), pass()] }, CallQueue = Permits() {
+    (inquiry, _) = tasks.all(
+      () => tasks.limit_waits(1m, () => ask_about(:lashing, 3)),
+      () => {
+        _ = tasks.sleep(100ms)
+        semaphore.with_permit_from(
+          request => CallQueue.handle(:weight_lashing, request),
+          () => tasks.sleep(2m),
+        )
+      },
+    )
+    expect inquiry == :asked(:unfinished) and Http.sent.size == 1
   }
 }
