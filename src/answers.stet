@@ -85,7 +85,7 @@ pub fn Answers.recall(self, question: Fingerprint) -> Outcome? {
 }
 
 // Keeps what came of asking this question, if that's a verdict.
-pub fn Answers.keep(edit self, question: Fingerprint, ending: Outcome, given_at: Moment) {
+fn Answers.keep(edit self, question: Fingerprint, ending: Outcome, given_at: Moment) {
   claim every other: Fingerprint {
     if other == question and ending is :passed | :failed(_) {
       @by_question.get(other) is some(answer)
@@ -105,22 +105,18 @@ pub fn Answers.keep(edit self, question: Fingerprint, ending: Outcome, given_at:
   @by_question[question] = Answer { verdict, given_at }
 }
 
-// Whether no verdict was lost, old or new, and each is as it was or as a call about it ended.
-pub spec fn Answers.is_update_of(
-  self,
-  earlier: Answers,
-  questions: [Fingerprint],
-  results: Results,
-) -> Bool {
+// Whether each verdict is as a call about it ended, and none that came by a call is left out.
+pub spec fn Answers.is_record_of(self, questions: [Fingerprint], results: Results) -> Bool {
   every question: Fingerprint {
-    @by_question.get(question) == earlier.by_question.get(question)
-      or (@by_question.get(question) is some(answer) and any index, asked in questions {
+    if @by_question.get(question) is some(answer) {
+      any index, asked in questions {
         asked == question
           and results.ended_at.get(index) is some(some(time))
           and time == answer.given_at
           and results.outcomes.get(index) is some(ending)
           and answer.says(ending)
-      })
+      }
+    }
   }
     and every index, asked in questions {
       if results.ended_at.get(index) is some(some(_))
@@ -130,13 +126,16 @@ pub spec fn Answers.is_update_of(
     }
 }
 
-// Keeps the verdicts that came by a call. One that was reused keeps its date.
-pub fn Answers.keep_all(edit self, questions: [Fingerprint], results: Results) {
-  claim @is_update_of(old self, questions, results)
+// Returns the verdicts that came by a run's own calls, and none that it reused.
+pub fn from_calls(questions: [Fingerprint], results: Results) -> Answers {
+  claim result.is_record_of(questions, results)
 
+  var own = Answers()
   for index, question in questions {
-    if results.ended_at[index] is some(time) { @keep(question, results.outcomes[index], time) }
+    if results.ended_at[index] is some(time) { own.keep(question, results.outcomes[index], time) }
   }
+
+  own
 }
 
 // Whether these are all of the answers in `whole` that are dated after `now`, and no others.

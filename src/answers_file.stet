@@ -89,13 +89,12 @@ pub fn Keeper.keep(self, results: Results) {
   // It saves each verdict that came by a call, and none that it only read.
   claim before save(_, saved, dropped) {
     @destination is some(to)
-      and saved.is_update_of(Answers(), to.questions, results)
+      and saved.is_record_of(to.questions, results)
       and identical(dropped, to.file.expiry)
   }
 
   to = @destination else return
-  var own = Answers()
-  own.keep_all(to.questions, results)
+  own = answers.from_calls(to.questions, results)
   save(to.file.path, own, to.file.expiry) catch e {
     Log.line("stowcheck: can't save the answers: {e}")
   }
