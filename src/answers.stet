@@ -4,9 +4,9 @@ import ./fingerprint { Fingerprint }
 import ./outcome { Outcome }
 import ./schedule { Results }
 
-pub type Verdict = passed | failed(details: List<Text>)
-pub data Answer { verdict: Verdict, given_at: Moment }
-pub data Answers { by_question: Map<Fingerprint, Answer> }
+pub type KeptVerdict = passed | failed(details: List<Text>)
+pub data KeptAnswer { verdict: KeptVerdict, given_at: Moment }
+pub data Answers { by_question: Map<Fingerprint, KeptAnswer> }
 
 // The field has no default, so that no other JSON is taken for an answers file and overwritten.
 pub Answers is Json {
@@ -42,12 +42,12 @@ pub fn Answers.encode(self) -> Text {
 }
 
 // Whether the answer is younger than `max_age`, and isn't dated in the future.
-pub spec fn Answer.is_fresh(self, now: Moment, max_age: Duration) -> Bool {
+pub spec fn KeptAnswer.is_fresh(self, now: Moment, max_age: Duration) -> Bool {
   @given_at <= now and now - @given_at < max_age
 }
 
 // Whether the outcome is just this verdict, with the same lines of detail.
-pub spec fn Answer.says(self, ending: Outcome) -> Bool {
+pub spec fn KeptAnswer.says(self, ending: Outcome) -> Bool {
   match @verdict {
     :passed => ending is :passed
     :failed(details) => ending is :failed(lines) and lines == details
@@ -96,13 +96,13 @@ fn Answers.keep(edit self, question: Fingerprint, ending: Outcome, given_at: Mom
     }
   }
 
-  verdict: Verdict = match ending {
+  verdict: KeptVerdict = match ending {
     :passed => :passed
     :failed(details) => :failed(details)
     :timed_out | :unavailable | :error(_) | :unfinished => return
   }
 
-  @by_question[question] = Answer { verdict, given_at }
+  @by_question[question] = KeptAnswer { verdict, given_at }
 }
 
 // Whether each verdict is as a call about it ended, and none that came by a call is left out.
@@ -164,7 +164,7 @@ pub fn Answers.dated_after(self, now: Moment) -> Answers {
 // since dates alone can't tell those from the verdicts that other runs have been given since.
 pub data Expiry { started_at: Moment, max_age: Duration, postdated: Answers }
 
-fn Expiry.drops(self, question: Fingerprint, answer: Answer) -> Bool {
+fn Expiry.drops(self, question: Fingerprint, answer: KeptAnswer) -> Bool {
   claim if @postdated.by_question.get(question) == answer {
     result
   } else if answer.given_at <= @started_at {
@@ -178,7 +178,7 @@ fn Expiry.drops(self, question: Fingerprint, answer: Answer) -> Bool {
 }
 
 // Whether it was given later than the other, or is a failure that ties with a pass.
-fn Answer.beats(self, other: Answer) -> Bool {
+fn KeptAnswer.beats(self, other: KeptAnswer) -> Bool {
   claim if @given_at != other.given_at { result == (@given_at > other.given_at) }
   claim if @given_at == other.given_at {
     result == (@verdict is not :passed and other.verdict is :passed)

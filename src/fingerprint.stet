@@ -11,7 +11,7 @@ import ./services { Services }
 pub type Fingerprint = Text
 
 // All that a verdict depends on.
-data Question is Json {
+data Inputs is Json {
   address: Text,
   vessel: Text,
   check: Text,
@@ -35,7 +35,7 @@ pub fn of_checks(both: Services, stow_plan: Plan, list: Checklist) -> List<Finge
   all_goods = digest(json.encode(goods))
 
   list.checks.map(check => {
-    question = Question {
+    question = Inputs {
       address: both.address(check.kind.service),
       vessel: stow_plan.vessel,
       check: check.id,

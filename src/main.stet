@@ -51,7 +51,7 @@ Options is cli.Cli {
 // The ways that a run can end without a report. Each one holds the message for the user.
 type Failure = cannot_start(LogLine) | report_lost(LogLine)
 
-table exit_code(verdict: report.Verdict) -> u8 {
+table exit_code(conclusion: report.Conclusion) -> u8 {
   :passed       => 0
   :failed       => 1
   :inconclusive => 3
@@ -81,7 +81,7 @@ fn load_answers(options: Options, started_at: Moment) -> AnswersFile? {
   answers_file.load(file.path(), started_at, options.max_age else default_max_age)
 }
 
-fn run(options: Options) -> report.Verdict {
+fn run(options: Options) -> report.Conclusion {
   claim never uses network except [runner.run_checks]
   claim runner.run_checks.calls.size <= 1
 
@@ -150,13 +150,13 @@ fn run(options: Options) -> report.Verdict {
     }
   }
 
-  // A run that has written its report always gives that report's verdict.
+  // A run that has written its report always gives that report's conclusion.
   claim succeeds == (io.write_stdout returned _)
   claim if succeeds {
     any runner.run_checks(_, _, run_list, _, _) returned ended {
       is_possible(run_list, ended.outcomes)
         and any Choice.new returned asked_for {
-          result == report.verdict(asked_for, run_list, ended.outcomes)
+          result == report.conclusion(asked_for, run_list, ended.outcomes)
         }
     }
   }
@@ -194,7 +194,7 @@ fn run(options: Options) -> report.Verdict {
 
   // Shells expect a program to end by the signal that it received.
   if received is some(signal) { Signals.exit_with_signal(signal) }
-  report.verdict(chosen, list, results.outcomes)
+  report.conclusion(chosen, list, results.outcomes)
 }
 
 fn main() -> u8 {
@@ -206,12 +206,12 @@ fn main() -> u8 {
   }
 
   options = cli.read<Options>("stowcheck") catch e { return cli.report(e) }
-  verdict = run(options) catch failure {
+  conclusion = run(options) catch failure {
     return match failure {
       :cannot_start(message) => io.report(2, "stowcheck: {message}")
       :report_lost(message) => io.report(4, "stowcheck: {message}")
     }
   }
 
-  exit_code(verdict)
+  exit_code(conclusion)
 }

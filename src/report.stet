@@ -66,10 +66,10 @@ fn findings_of(list: Checklist, outcomes: [Outcome]) -> List<Finding> {
   findings
 }
 
-pub type Verdict = passed | failed | inconclusive
+pub type Conclusion = passed | failed | inconclusive
 
 // What the outcomes say about the chosen bays as a whole.
-pub fn verdict(chosen: Choice, list: Checklist, outcomes: [Outcome]) -> Verdict {
+pub fn conclusion(chosen: Choice, list: Checklist, outcomes: [Outcome]) -> Conclusion {
   proved require outcomes.size == list.checks.size
   claim (result is :passed) == every index, check in list.checks {
     if chosen.covers(check) { outcomes[index] is :passed }
@@ -128,7 +128,7 @@ pub fn render(
     == "Stow plan checks for {stow_plan.vessel}{chosen_bays(chosen)}\n\n"
       + body
       + "\n{unchecked_lines(stow_plan, whole)}"
-      + "Result: {verdict(chosen, list, outcomes).name} ({counts})\n"
+      + "Result: {conclusion(chosen, list, outcomes).name} ({counts})\n"
 
   findings = findings_of(list, outcomes)
   listed = chosen.covered(list)
@@ -136,7 +136,7 @@ pub fn render(
   for index in listed { text.add(lines_about(list, outcomes, findings, index)) }
 
   text.add("\n{unchecked_lines(stow_plan, whole)}")
-  text.add("Result: {verdict(chosen, list, outcomes).name} ({tally(findings, listed)})\n")
+  text.add("Result: {conclusion(chosen, list, outcomes).name} ({tally(findings, listed)})\n")
   text
 }
 

@@ -4,8 +4,8 @@ fn full_report(list: Checklist, outcomes: [Outcome]) -> Text {
   render(one_bay_plan(), list, Choice {}, list, outcomes)
 }
 
-fn full_verdict(outcomes: [Outcome]) -> Verdict {
-  verdict(Choice {}, checklist_of(outcomes.map(_ => List<Size>())), outcomes)
+fn full_conclusion(outcomes: [Outcome]) -> Conclusion {
+  conclusion(Choice {}, checklist_of(outcomes.map(_ => List<Size>())), outcomes)
 }
 
 test "the report shows each outcome, and the root causes of each skip" {
@@ -53,7 +53,7 @@ test "a service's words can't forge a line of the report" {
   expect text.lines().filter(line => line.starts_with("Result")) == ["Result: failed (1 failed)"]
 }
 
-test full_verdict {
+test full_conclusion {
   [:passed, :passed]        => :passed
   [:passed, :timed_out]     => :inconclusive
   [:passed, :unfinished]    => :inconclusive
