@@ -5,6 +5,8 @@ import ./plan { Name, Plan, Position }
 
 pub type Service = weight_lashing | dangerous_goods
 
+pub const service_count = Service.all.size
+
 pub table Kind | label: Str     | service: Service {
   stack_weight | "stack weight" | :weight_lashing
   lashing      | "lashing"      | :weight_lashing

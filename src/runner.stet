@@ -2,7 +2,7 @@
 import tasks
 import ./call_queue { CallQueue, Permits }
 import ./causes { is_possible }
-import ./checklist { Checklist, Service }
+import ./checklist { Checklist, service_count }
 import ./outcome { Outcome }
 import ./plan { Plan }
 import ./retries
@@ -41,7 +41,7 @@ pub fn run_checks(
   changed = tasks.Notify.new()
   with Board = Schedule(list, places, kept), CallQueue = Permits() {
     // With a worker for every place, a free place always has a free worker.
-    workers = places * Service.all.size
+    workers = places * service_count
     tasks.each_index(workers, _ => while run_next(both, stow_plan, list, changed) {})
     Board.results_of(list, kept)
   }

@@ -3,7 +3,7 @@
 part proofs/schedule
 
 import ./causes { has_passed, is_possible, is_ready }
-import ./checklist { Check, Checklist, Service }
+import ./checklist { Check, Checklist, Service, service_count }
 import ./outcome { Outcome }
 
 // How many checks each service may have running at once.
@@ -18,7 +18,8 @@ type Stage =
 // The queue that a check joins when it's ready. Each service has one, and kept verdicts the last.
 type Lane = Int where 0 <= it <= reuse_lane
 
-const reuse_lane = 2
+const reuse_lane = service_count
+const lane_count = service_count + 1
 
 fn lane_of(check: Check, kept: Outcome?) -> Lane {
   if kept is none { Int(check.kind.service) } else { reuse_lane }
@@ -28,8 +29,8 @@ fn lane_of(check: Check, kept: Outcome?) -> Lane {
 type Queues {
   stages: List<Stage>,
   lanes: List<Lane>,
-  waiting_for: List<List<Size>>,                          // the checks that wait for each check
-  ready: [Deque<Size>; 3] = [Deque(), Deque(), Deque()],  // for each lane
+  waiting_for: List<List<Size>>,                             // the checks that wait for each check
+  ready: [Deque<Size>; lane_count] = [Deque(); lane_count],  // for each lane
 }
 
 // A check waits for one prerequisite at a time, and moves on to the next when that passes. So a
@@ -41,7 +42,7 @@ pub type Schedule {
   pub readonly outcomes: List<Outcome>,
   pub readonly ended_at: List<Moment?>,  // when each check's calls ended, if it had any
   queues: Queues,
-  running: [Size; 2] = [0, 0],  // for each service
+  running: [Size; service_count] = [0; service_count],  // for each service
 }
   claim @queues.is_accurate(@list, @outcomes, [])
   claim @queues.follows(@list, @kept, @outcomes) and @queues.ready[reuse_lane].size == 0
@@ -227,7 +228,7 @@ pub fn Schedule.is_over(self) -> Bool {
   // It's over as soon as every check whose prerequisites passed has had its turn, and no sooner.
   claim result == @is_complete()
 
-  @queues.ready.all(queue => queue.is_empty()) and @running == [0, 0]
+  @queues.ready.all(queue => queue.is_empty()) and @running == [0; service_count]
 }
 
 // It's given the list and the kept verdicts because a proof can't tell which ones a schedule that
