@@ -111,7 +111,7 @@ pub spec fn Answers.is_record_of(self, questions: [Fingerprint], results: Result
     if @by_question.get(question) is some(answer) {
       any index, asked in questions {
         asked == question
-          and results.ended_at.get(index) is some(some(time))
+          and results.sources.get(index) is some(:asked(time))
           and time == answer.given_at
           and results.outcomes.get(index) is some(ending)
           and answer.says(ending)
@@ -119,7 +119,7 @@ pub spec fn Answers.is_record_of(self, questions: [Fingerprint], results: Result
     }
   }
     and every index, asked in questions {
-      if results.ended_at.get(index) is some(some(_))
+      if results.sources.get(index) is some(:asked(_))
           and results.outcomes.get(index) is some(:passed | :failed(_)) {
         @by_question.has(asked)
       }
@@ -132,7 +132,7 @@ pub fn from_calls(questions: [Fingerprint], results: Results) -> Answers {
 
   var own = Answers()
   for index, question in questions {
-    if results.ended_at[index] is some(time) { own.keep(question, results.outcomes[index], time) }
+    if results.sources[index] is :asked(time) { own.keep(question, results.outcomes[index], time) }
   }
 
   own

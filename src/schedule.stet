@@ -59,30 +59,29 @@ pub type Schedule {
     }
   }
 
-// What came of each check, and when its calls ended, if it had any.
-pub data Results { outcomes: List<Outcome>, ended_at: List<Moment?> }
+// Where a check's outcome came from.
+pub type Source =
+  | asked(ended_at: Moment)  // its own calls, whatever came of them
+  | reused                   // a kept verdict
+  | neither                  // it was skipped, or a signal came before its first call
 
-pub fn Results.asked_count(self) -> Int { @ended_at.count(time => time is not none) }
+// What came of each check, in the checklist's order.
+pub data Results { outcomes: List<Outcome>, sources: List<Source> }
 
-pub fn Results.reused_count(self) -> Int {
-  var count = 0
-  for index, ending in @outcomes {
-    if @ended_at[index] is none and ending is not :unfinished { count += 1 }
-  }
+pub fn Results.asked_count(self) -> Int { @sources.count(source => source is :asked(_)) }
 
-  count
-}
+pub fn Results.reused_count(self) -> Int { @sources.count(source => source is :reused) }
 
 // Whether each kept verdict took the place of its check's calls, if its prerequisites passed.
 pub spec fn Results.stem_from(self, list: Checklist, kept: [Outcome?]) -> Bool {
   is_possible(list, @outcomes)
     and reuses(list, kept, @outcomes)
-    and @ended_at.size == kept.size
+    and @sources.size == kept.size
     and every index, earlier in kept {
-      if @ended_at[index] is not none {
-        earlier is none
-      } else {
-        earlier is not none or @outcomes[index] is :unfinished
+      match @sources[index] {
+        :asked(_) => earlier is none
+        :reused => earlier is some(verdict) and @outcomes[index] == verdict
+        :neither => @outcomes[index] is :unfinished
       }
     }
 }
@@ -235,10 +234,17 @@ pub fn Schedule.is_over(self) -> Bool {
 // tasks share was made from.
 pub fn Schedule.results_of(self, list: Checklist, kept: List<Outcome?>) -> Results {
   require list == @list and kept == @kept
-  claim result.outcomes == @outcomes and result.ended_at == @ended_at
-  claim result.stem_from(list, kept)
+  claim result.outcomes == @outcomes and result.stem_from(list, kept)
+  claim every index, source in result.sources {
+    @ended_at[index] == if source is :asked(time) { some(time) } else { none }
+  }
 
-  Results { outcomes: @outcomes, ended_at: @ended_at }
+  Results { outcomes: @outcomes, sources: List.filled_by(kept.size, index => @source_of(index)) }
+}
+
+fn Schedule.source_of(self, index: Size) -> Source {
+  if @ended_at[index] is some(time) { return :asked(time) }
+  if @queues.stages[index] is :finished { :reused } else { :neither }
 }
 
 // Whether each check that has finished in both ended the same way.

@@ -98,6 +98,8 @@ test "a kept verdict counts as soon as its prerequisites pass, though every plac
   schedule.finish(0, :passed, now)
   expect schedule.outcomes[2..] == [:passed, :failed(["loose"]), :unfinished, :passed]
   expect schedule.start_all() == [1]
+  expect schedule.results_of(schedule.list, kept).sources
+    == [:asked(now), :neither, :reused, :reused, :neither, :reused]
 }
 
 test "whichever outcomes are kept, the rest are asked for, and it ends the same" (
