@@ -174,6 +174,19 @@ pub fn Schedule.start_next(edit self) -> Size? {
   index = try @queues.ready[Int(service)].pop_front()
   @queues.stages[index] = :running
   @running[Int(service)] += 1
+
+  // Without this step, the claim that `running` is the true count needs the prover's long search.
+  prove every each_service: Service {
+    @running[Int(each_service)] == @running_at(each_service)
+  } by {
+    count_differs_at(
+      range_list(0, @list.checks.size),
+      index,
+      other => @is_running(other) and @list.checks[other].kind.service == each_service,
+      other => (old self).is_running(other) and @list.checks[other].kind.service == each_service,
+    )
+  }
+
   index
 }
 
