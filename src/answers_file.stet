@@ -102,16 +102,23 @@ pub fn Keeper.keep(self, results: Results) {
   Log.line("stowcheck: {results.reused_count()} reused, {results.asked_count()} asked")
 }
 
-// A signal cancels the task, so a save that meets one is tried again, out of its reach.
+// A signal cancels the task, which stops a save. So if one comes before or during this, the save is
+// made where the cancel can't reach it.
 fn save(path: Path, own: Answers, expiry: Expiry) {
   claim update called
   claim before update(_, added, dropped) { identical(added, own) and identical(dropped, expiry) }
   claim never uses files except [update]
 
+  if tasks.is_canceled() { return update_after_signal(path, own, expiry) }
+
   update(path, own, expiry) catch e {
     if not tasks.is_canceled() { fail e }
-    tasks.uncanceled(save_grace, () => update(path, own, expiry))
+    update_after_signal(path, own, expiry)
   }
+}
+
+fn update_after_signal(path: Path, own: Answers, expiry: Expiry) {
+  tasks.uncanceled(save_grace, () => update(path, own, expiry))
 }
 
 // Adds this run's own verdicts to the file as it is now. Another run waits only while this does.
