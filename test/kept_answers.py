@@ -1,35 +1,23 @@
 #!/usr/bin/env python3
 """Runs the built program, $PROGRAM, with --answers: on the example, and at full size."""
-import collections
 import json
 import os
-import pathlib
 import sys
 import threading
 
 sys.dont_write_bytecode = True
-from real_calls import EXAMPLE, Unreliable, calls, check, expect_result, save, save_largest_ship, services, start
+from harness import CHECKS, PLAN, Handler, check, expect_counts, expect_result, save, serving
+from ships import save_largest_ship
 
 
-def expect_counts(environment, plan, checks, kept, counts, exit_code, result, *options):
-    """Runs with --answers, and returns the report."""
-    with open("log", "w") as log:
-        process = start(environment, plan, checks, "--answers", kept, *options, log=log)
-        report = expect_result(process, exit_code, result)
-    logged = pathlib.Path("log").read_text()
-    assert logged == f"stowcheck: {counts}\n", logged
-    return report
-
-
-def test_mending_a_plan(environment):
-    plan = json.loads((EXAMPLE / "plan.json").read_text())
+def test_mending_a_plan(service):
+    plan = json.loads(PLAN.read_text())
     boxes = {box["id"]: box for bay in plan["bays"] for box in bay["containers"]}
 
     def step(reused, asked, *ending):
-        calls.clear()
         counts = f"{reused} reused, {len(asked)} asked"
-        report = expect_counts(environment, save("plan", plan), EXAMPLE / "checks.json", "kept.json", counts, *ending)
-        assert calls == collections.Counter(asked), calls
+        report = expect_counts(service, save("plan", plan), CHECKS, "kept.json", counts, *ending)
+        service.expect_calls(*asked)
         return report
 
     as_at_first = (1, "failed (1 passed, 2 failed, 2 skipped)")
@@ -42,7 +30,7 @@ def test_mending_a_plan(environment):
     boxes["PTRU1000068"]["hazard_classes"] = ["8"]
     step(1, ["weight-06", "goods-02", "lashing-06", "lashing-02"], 0, "passed (5 passed)")
 
-    plan = json.loads((EXAMPLE / "plan.json").read_text())
+    plan = json.loads(PLAN.read_text())
     plan["bays"].reverse()
     for bay in plan["bays"]:
         bay["containers"].reverse()
@@ -53,11 +41,11 @@ def test_mending_a_plan(environment):
     assert step(3, [], *as_at_first) == first
 
 
-def test_closed_log(environment):
+def test_closed_log(service):
     """The line of counts doesn't cost the report or the exit code if nobody reads standard error."""
     reader, writer = os.pipe()
     os.close(reader)
-    process = start(environment, EXAMPLE / "plan.json", EXAMPLE / "checks.json", "--answers", "quiet.json", log=writer)
+    process = service.start(PLAN, CHECKS, "--answers", "quiet.json", log=writer)
     os.close(writer)
     expect_result(process, 1, "failed (1 passed, 2 failed, 2 skipped)")
 
@@ -66,7 +54,7 @@ def test_saves_at_once():
     """Eight runs are answered together, and lose nothing, although half name the file by a link."""
     together = threading.Barrier(8)
 
-    class Holding(services.Handler):
+    class Holding(Handler):
         def answer(self, question):
             together.wait(60)
             super().answer(question)
@@ -75,27 +63,26 @@ def test_saves_at_once():
     checks = save("checks", {"checks": [check(f"l{bay}", bay=bay) for bay in range(8)]})
     names = ["shared.json", "link.json"]
     os.symlink(*names)
-    with services.serving(Holding) as environment:
+    with serving(Holding) as service:
         for _ in range(10):
-            runs = [start(environment, plan, checks, "--answers", names[bay % 2], f"--bay={bay}") for bay in range(8)]
+            runs = [service.start(plan, checks, "--answers", names[bay % 2], f"--bay={bay}") for bay in range(8)]
             for process in runs:
                 expect_result(process, 0, "passed (1 passed)")
-            expect_counts(environment, plan, checks, "shared.json", "8 reused, 0 asked", 0, "passed (8 passed)")
+            expect_counts(service, plan, checks, "shared.json", "8 reused, 0 asked", 0, "passed (8 passed)")
             os.remove("shared.json")
 
 
-def test_largest_ship(environment):
+def test_largest_ship(service):
     plan, checks, result = save_largest_ship()
     first, second = (
-        expect_counts(environment, plan, checks, "giant.json", counts, 1, result)
+        expect_counts(service, plan, checks, "giant.json", counts, 1, result)
         for counts in ["0 reused, 10150 asked", "10150 reused, 0 asked"]
     )
     assert first == second
 
 
-if __name__ == "__main__":
-    with services.serving(Unreliable) as served:
-        for test in [test_mending_a_plan, test_closed_log, test_largest_ship]:
-            test(served)
+for test in [test_mending_a_plan, test_closed_log, test_largest_ship]:
+    with serving() as new_service:
+        test(new_service)
 
-    test_saves_at_once()
+test_saves_at_once()
