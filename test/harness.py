@@ -4,13 +4,16 @@ This isn't a script itself, so it has no #! line.
 """
 import collections
 import contextlib
+import email.utils
 import json
 import os
 import pathlib
+import re
 import ssl
 import subprocess
 import sys
 import textwrap
+import time
 
 EXAMPLE = pathlib.Path(__file__).resolve().parent.parent / "example"
 PLAN, CHECKS = EXAMPLE / "plan.json", EXAMPLE / "checks.json"
@@ -25,6 +28,37 @@ class Handler(services.Handler):
         question = json.loads(self.rfile.read(int(self.headers["content-length"])))
         self.calls[question["check"]] += 1
         self.answer(question)
+
+
+def quick_handler(is_busy_at_first=False):
+    """Returns a handler that passes each question as soon as it has read it.
+
+    If it's busy at first, it has the segregation checks come back at one moment, 4 s after the first.
+    """
+    class Quick(Handler):
+        retry_dates = []
+
+        def handle(self):
+            with contextlib.suppress(OSError):  # The program may drop the call.
+                super().handle()
+
+        def do_POST(self):
+            size = int(self.headers["content-length"])
+            question = self.rfile.read(size)
+            if len(question) < size:
+                return
+
+            # Decoding it all would make the service slow.
+            name = re.match(rb'\{"check":"(.*?)"', question)[1].decode()
+            self.calls[name] += 1
+            if is_busy_at_first and name != "gate" and self.calls[name] == 1:
+                self.retry_dates.append(email.utils.formatdate(time.time() + 4, usegmt=True))
+                head = f"HTTP/1.1 503 Busy\r\nretry-after: {self.retry_dates[0]}\r\ncontent-length: 0\r\n\r\n"
+                self.wfile.write(head.encode())
+            else:
+                self.respond(200, {"check": name, "verdict": "passed"})
+
+    return Quick
 
 
 class Service:

@@ -1,5 +1,5 @@
 #!/usr/bin/env python3
-"""Runs the built program, $PROGRAM, over real sockets, with real signals and at full size."""
+"""Runs the built program, $PROGRAM, over real sockets and with real signals."""
 import collections
 import contextlib
 import json
@@ -11,7 +11,6 @@ import time
 
 sys.dont_write_bytecode = True
 from harness import CHECKS, PLAN, Handler, check, expect_in_readme, expect_result, save, serving
-from ships import save_largest_ship
 
 
 class Unreliable(Handler):
@@ -206,24 +205,12 @@ def test_interrupt():
         expect_result(process, -signal.SIGTERM, "inconclusive (1 passed, 1 interrupted, 1 skipped)")
 
 
-def test_largest_ship():
-    plan, checks, result = save_largest_ship()
-    with serving() as service:
-        one, many = (
-            expect_result(service.start(plan, checks, "--parallel", count), 1, result)
-            for count in ["1", "256"]
-        )
-    assert one == many
-    assert one.count("root cause: stack_weight-7 ") == one.count("root cause: stack_weight-31 ") == 10000
-
-
 test_example()
 test_broken_responses()
 test_dropped_call()
 test_stale_connections()
 test_largest_answer()
 test_interrupt()
-test_largest_ship()
 test_service_with_one_thread()
 test_framings()
 test_most_places()

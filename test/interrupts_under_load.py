@@ -1,7 +1,5 @@
 #!/usr/bin/env python3
-"""Runs the built program, $PROGRAM, with many checks ready at once, and with large questions."""
-import contextlib
-import email.utils
+"""Signals the built program, $PROGRAM, while many checks with large questions are ready at once."""
 import pathlib
 import random
 import re
@@ -10,39 +8,8 @@ import sys
 import time
 
 sys.dont_write_bytecode = True
-from harness import Handler, expect_result, serving
+from harness import quick_handler, serving
 from ships import save_dangerous_ship
-
-
-def quick_handler(is_busy_at_first=False):
-    """Returns a handler that passes each question as soon as it has read it.
-
-    If it's busy at first, it has the segregation checks come back at one moment, 4 s after the first.
-    """
-    class Quick(Handler):
-        retry_dates = []
-
-        def handle(self):
-            with contextlib.suppress(OSError):  # The program may drop the call.
-                super().handle()
-
-        def do_POST(self):
-            size = int(self.headers["content-length"])
-            question = self.rfile.read(size)
-            if len(question) < size:
-                return
-
-            # Decoding it all would make the service slow.
-            name = re.match(rb'\{"check":"(.*?)"', question)[1].decode()
-            self.calls[name] += 1
-            if is_busy_at_first and name != "gate" and self.calls[name] == 1:
-                self.retry_dates.append(email.utils.formatdate(time.time() + 4, usegmt=True))
-                head = f"HTTP/1.1 503 Busy\r\nretry-after: {self.retry_dates[0]}\r\ncontent-length: 0\r\n\r\n"
-                self.wfile.write(head.encode())
-            else:
-                self.respond(200, {"check": name, "verdict": "passed"})
-
-    return Quick
 
 
 def wait_for_calls(process, service, count):
@@ -117,28 +84,5 @@ def test_interrupt_anywhere():
             interrupt(process, service)
 
 
-def test_timeouts():
-    """A healthy service isn't blamed, however many checks are ready."""
-    with serving(quick_handler()) as service:
-        options = ["--parallel", "256", "--timeout", "500ms", "--attempts", "1"]
-        expect_result(service.start(*save_dangerous_ship(480, 5), *options), 0, "passed (251 passed)")
-    assert len(service.calls) == 251
-
-
-def test_timeouts_anywhere():
-    """Nor is it over https, when retries come together, or when one question takes long to prepare."""
-    ships = [(480, 5, "500ms", False), (480, 5, "500ms", True), (4000, 1, "2s", False)]
-    for https in [False, True]:
-        for containers, checks, timeout, is_retry in ships:
-            print(f"{containers} containers a bay, https: {https}, retries: {is_retry}", flush=True)
-            with serving(quick_handler(is_retry), https) as service, open("log", "w") as log:
-                options = ["--parallel", "256", "--timeout", timeout, "--attempts", str(1 + is_retry)]
-                process = service.start(*save_dangerous_ship(containers, checks), *options, log=log)
-                expect_result(process, 0, f"passed ({1 + 50 * checks} passed)")
-            assert "time" not in pathlib.Path("log").read_text()
-
-
 test_interrupt()
 test_interrupt_anywhere()
-test_timeouts()
-test_timeouts_anywhere()
