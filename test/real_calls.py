@@ -54,7 +54,8 @@ def test_example():
     with serving() as service:
         report = expect_result(service.start(PLAN, CHECKS), 1, "failed (1 passed, 2 failed, 2 skipped)")
     assert "\n\nNot checked: segregation in bay 6\nResult: " in report, report
-    expect_in_readme(report)
+    for shown in [PLAN.read_text(), CHECKS.read_text(), report]:
+        expect_in_readme(shown)
 
 
 def test_broken_responses():
