@@ -1,8 +1,8 @@
 # stowcheck
 
 stowcheck helps a ship's planner find out whether a stow plan is safe to load. A *stow plan* says
-where each container sits on the ship, bay by bay. A *bay* is one crosswise slice of the cargo space.
-Within a bay, a container's *row* is its place across the ship, and its *tier* is its level.
+where each container sits on the ship, bay by bay. A *bay* is one crosswise slice of the cargo
+space. Within a bay, a container's *row* is its place across the ship, and its *tier* is its level.
 
 The planner lists the checks to make. Each is for one bay, and is of one of three kinds:
 - A **stack weight** check asks whether any stack of containers is too heavy.
@@ -169,8 +169,8 @@ Both print the full report, but the second makes no calls. Standard error has a 
     stowcheck: 3 reused, 0 asked
 
 A verdict is reused if the vessel, the check's id, kind and bay, the bay's containers and the
-service's address are all the same. For segregation, the dangerous goods in the other bays have to be
-the same too. The order of things in the files doesn't matter, nor do a check's `needs`. A kept
+service's address are all the same. For segregation, the dangerous goods in the other bays have to
+be the same too. The order of things in the files doesn't matter, nor do a check's `needs`. A kept
 verdict counts only once its check's prerequisites have passed in this run, and takes none of
 `--parallel`'s places.
 
