@@ -2,7 +2,6 @@
 //
 // Without this queue, all of the checks that became ready together would begin their calls before a
 // signal could be noticed, and each call would spend its time limit on sending the others'.
-import arrays
 import cores
 import semaphore { Semaphore }
 import tasks
@@ -15,9 +14,7 @@ pub shared port CallQueue = Permits { handle }
 // Each service has one permit, which a check holds while it prepares a call.
 pub type Permits { by_service: [Semaphore; service_count] }
 
-pub fn Permits.new() -> Permits {
-  Permits { by_service: arrays.map(Service.all, _ => Semaphore(1)) }
-}
+pub fn Permits.new() -> Permits { Permits { by_service: [Semaphore(1); service_count] } }
 
 fn Permits.handle(edit self, service: Service, request: semaphore.Request) -> semaphore.Response {
   @by_service[Int(service)].handle(request)
